@@ -1,0 +1,20 @@
+# Notes
+
+## Open questions about the spec
+- Which calls are "the small set allowed"? Here it's the same eight in every puzzle: create, mkdir,
+  append, truncate, link, unlink, rmdir and rename.
+- Does "predict the changed blocks" mean their numbers or their contents? Here it's their contents,
+  byte for byte.
+- Is a longer answer than the stated number of calls right? Here it is, since it's legal and
+  produces the shown bytes. The student is told that there's a shorter one.
+- May a hint say to take a call back? Here it does, but only when no short answer continues from
+  the student's position.
+
+## Rules that must always hold
+1. If my calls are legal and produce the bytes shown, I'm told that I'm right, whatever the hidden
+   calls were. Otherwise I'm never told so.
+2. When a puzzle says that it takes N calls, N calls can do it, and fewer can't.
+3. If I keep following the hints, from wherever I've got to, I solve the puzzle.
+4. When I'm wrong, the byte that I'm pointed to really is wrong, and every byte before it is right.
+5. Every volume that I'm shown is a sound file system, and none of its bytes is hidden from me.
+6. A line that's refused changes nothing.
