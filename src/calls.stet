@@ -1,0 +1,164 @@
+// The calls as a student writes them, with paths, and how they're run on a volume.
+import ./layout { Address, Inode, Letter, Name, root }
+import ./volume { NewEntry, Operation, Volume }
+
+// The names that lead from the root to a file or a directory. The root itself has none.
+pub type Names = List<Name>
+
+pub type Call =
+  | create(Names)
+  | mkdir(Names)
+  | append(Names, Letter)
+  | truncate(Names)
+  | link(Names, Names)
+  | unlink(Names)
+  | rmdir(Names)
+  | rename(Names, Names)
+
+pub table Verb | operands: Str | effect: Str {
+  create       | "PATH"        | "make an empty file"
+  mkdir        | "PATH"        | "make an empty directory"
+  append       | "PATH LETTER" | "add a block that holds a capital letter to a file"
+  truncate     | "PATH"        | "free all of a file's blocks"
+  link         | "OLD NEW"     | "give a file another name"
+  unlink       | "PATH"        | "remove a file's name, and the file if that was its last"
+  rmdir        | "PATH"        | "remove an empty directory"
+  rename       | "OLD NEW"     | "move a file or a directory to a name that isn't taken"
+}
+
+pub fn Call.verb(self) -> Verb {
+  match self {
+    :create(_) => :create
+    :mkdir(_) => :mkdir
+    :append(_, _) => :append
+    :truncate(_) => :truncate
+    :link(_, _) => :link
+    :unlink(_) => :unlink
+    :rmdir(_) => :rmdir
+    :rename(_, _) => :rename
+  }
+}
+
+pub fn Call.text(self) -> Text {
+  operands = match self {
+    :create(path) | :mkdir(path) | :truncate(path) | :unlink(path) | :rmdir(path) => path_text(path)
+    :append(path, letter) => "{path_text(path)} {Char(letter)}"
+    :link(from, to) | :rename(from, to) => "{path_text(from)} {path_text(to)}"
+  }
+
+  "{@verb().name} {operands}"
+}
+
+fn path_text(path: [Name]) -> Text { "/" + path.map(name => "{Char(name)}").join("/") }
+
+// A line that can't be understood or carried out, with the reason in a student's words.
+pub data Rejected { reason: Text }
+
+// Reads a call such as `link /a /b/c`. C's `link("/a", "/b/c")` will do too.
+pub fn Call.parse(text: Str) -> Call {
+  words = text.split_in(separators).filter(word => not word.is_empty())
+  word = words.first() else ""
+  verb = Verb.from_name(word) else fail Rejected { reason: "there's no call named `{word}`" }
+  match (verb, words[1..]) {
+    (:create, [path]) => :create(parse_path(path))
+    (:mkdir, [path]) => :mkdir(parse_path(path))
+    (:append, [path, letter]) => :append(parse_path(path), parse_letter(letter))
+    (:truncate, [path]) => :truncate(parse_path(path))
+    (:link, [from, to]) => :link(parse_path(from), parse_path(to))
+    (:unlink, [path]) => :unlink(parse_path(path))
+    (:rmdir, [path]) => :rmdir(parse_path(path))
+    (:rename, [from, to]) => :rename(parse_path(from), parse_path(to))
+    else => fail Rejected { reason: "write that call as `{verb.name} {verb.operands}`" }
+  }
+}
+
+const separators = ascii_set(" \t(),\"'")
+
+fn parse_path(text: Str) -> Names {
+  var path = Names()
+  for part in text.split('/') {
+    if part.is_empty() { continue }
+    name = Name.of(part[0]) else fail bad_path(text)
+    if part.size > 1 { fail bad_path(text) }
+    path.push(name)
+  }
+
+  path
+}
+
+fn bad_path(text: Str) -> Rejected {
+  Rejected { reason: "`{text}` isn't a path: each name is one letter from a to z, as in /a/b" }
+}
+
+fn parse_letter(text: Str) -> Letter {
+  if text.size == 1 and Letter.of(text[0]) is some(letter) { return letter }
+  fail Rejected { reason: "`{text}` isn't one capital letter" }
+}
+
+// Returns the volume as the call leaves it, or fails with `Rejected` if the call isn't legal.
+pub fn Call.run(self, before: Volume) -> Volume {
+  var after = before
+  after.apply(@resolve(before)) catch e {
+    reason = match e {
+      volume.Refusal(refusal) => copy refusal.reason
+      Rejected(rejected) => rejected.reason
+    }
+
+    fail Rejected { reason: "`{@text()}` isn't legal here: {reason}" }
+  }
+
+  after
+}
+
+pub fn run_all(before: Volume, calls: [Call]) -> Volume {
+  var current = before
+  for call in calls { current = call.run(current) }
+  current
+}
+
+fn Call.resolve(self, on: Volume) -> Operation {
+  match self {
+    :create(path) => :create(new_entry(on, path))
+    :mkdir(path) => :mkdir(new_entry(on, path))
+    :append(path, letter) => :append(look_up(on, path), letter)
+    :truncate(path) => :truncate(look_up(on, path))
+    :link(from, to) => :link(look_up(on, from), new_entry(on, to))
+    :unlink(path) => :unlink(old_entry(on, path))
+    :rmdir(path) => :rmdir(old_entry(on, path))
+    :rename(from, to) => :rename(old_entry(on, from), new_entry(on, to))
+  }
+}
+
+fn look_up(on: Volume, path: [Name]) -> Inode {
+  var inode: Inode = root
+  for at, name in path {
+    if not on.is_directory(inode) { fail not_directory(path[..at]) }
+    inode = on.inode_in(on.find_entry(inode, name) else fail missing(path[..=at]))
+  }
+
+  inode
+}
+
+fn new_entry(on: Volume, path: [Name]) -> NewEntry {
+  name = path.last() else fail Rejected { reason: "the root can't be made, moved or removed" }
+  parent = path[..path.size - 1]
+  directory = look_up(on, parent)
+  if not on.is_directory(directory) { fail not_directory(parent) }
+  NewEntry { directory, name }
+}
+
+fn old_entry(on: Volume, path: [Name]) -> Address {
+  NewEntry { directory, name } = new_entry(on, path)
+  on.find_entry(directory, name) else fail missing(path)
+}
+
+fn missing(path: [Name]) -> Rejected { Rejected { reason: "there's no {path_text(path)}" } }
+
+fn not_directory(path: [Name]) -> Rejected {
+  Rejected { reason: "{path_text(path)} isn't a directory" }
+}
+
+// Reads calls that are separated by semicolons.
+pub fn parse_all(line: Str) -> List<Call> {
+  line.split(';').filter(part => not part.is_blank()).map(part => Call.parse(part))
+}
