@@ -45,6 +45,7 @@ pub fn Volume.new() -> Volume {
 }
 
 pub fn Volume.kind(self, inode: Inode) -> u8 { @bytes[kind_at(inode)] }
+pub fn Volume.is_file(self, inode: Inode) -> Bool { @kind(inode) == file_kind }
 pub fn Volume.is_directory(self, inode: Inode) -> Bool { @kind(inode) == directory_kind }
 
 // Returns 0 if the inode has no such block. A directory has exactly one.
@@ -70,12 +71,44 @@ pub fn Volume.find_entry(self, directory: Inode, name: u8) -> Address? {
   none
 }
 
+// Visits every entry that's in use, apart from . and ..
+pub inline fn Volume.each_entry(self, visit: fn(Address)) {
+  for directory in 0..inode_count {
+    if not @is_directory(directory) { continue }
+    block = @block(directory)
+    for slot in first_name_slot..slot_count {
+      if @bytes[entry_at(block, slot)] != 0 { visit(entry_at(block, slot)) }
+    }
+  }
+}
+
 pub fn Volume.first_free_entry(self, directory: Inode) -> Address? { @find_entry(directory, 0) }
 
 pub fn Volume.first_free_block(self) -> Block? { layout.first_free(@bytes.load_be16(block_bitmap)) }
 
 fn Volume.first_free_inode(self) -> Inode? {
   Inode.of(try layout.first_free(@bytes.load_be16(inode_bitmap)))
+}
+
+// Lists the operations that may be legal, given the new entries to use and the letter to append.
+pub fn Volume.list_operations(
+  self,
+  new_entries: [NewEntry],
+  letter: Letter,
+  edit operations: List<Operation>,
+) {
+  for new in new_entries { operations.extend([:create(new), :mkdir(new)]) }
+  for file in 0..inode_count {
+    if not @is_file(file) { continue }
+    operations.push(:append(file, letter))
+    if @block(file) != 0 { operations.push(:truncate(file)) }
+    for new in new_entries { operations.push(:link(file, new)) }
+  }
+
+  @each_entry(entry => {
+    operations.push(if @is_file(@inode_in(entry)) { :unlink(entry) } else { :rmdir(entry) })
+    for new in new_entries { operations.push(:rename(entry, new)) }
+  })
 }
 
 // Each operation makes all of its checks before its first write.
