@@ -1,0 +1,26 @@
+import random
+import ./samples { made_by }
+import ./scramble { scramble }
+
+fn needed_for(setup: Str, hidden: Str) -> Int {
+  calls_needed(made_by(setup), made_by("{setup}; {hidden}"))
+}
+
+test "it counts each call that leaves its own trace" {
+  expect needed_for("create /a", "") == 0
+  expect needed_for("create /a", "mkdir /b; rename /a /b/c; append /b/c X") == 3
+  expect needed_for("create /a; append /a X", "truncate /a; append /a Y") == 2
+  expect needed_for("create /a; append /a X", "unlink /a; mkdir /a") == 2
+  expect needed_for("create /a; link /a /b; append /a X", "unlink /a; unlink /b") == 2
+}
+
+test "it never counts more calls than were made" (seed: u64, setup_size: u8) {
+  var rng = random.new(seed), current = Volume.new()
+  _ = scramble(edit current, setup_size % 32, edit rng)
+  var history: List<Volume> = [current]
+  for _ in 0..30 {
+    _ = scramble(edit current, 1, edit rng)
+    for made, earlier in history.reversed() { expect calls_needed(earlier, current) <= made + 1 }
+    history.push(current)
+  }
+}
