@@ -116,6 +116,12 @@ pub fn run_all(before: Volume, calls: [Call]) -> Volume {
   current
 }
 
+// Returns whether the calls are all legal, and turn one volume into exactly the other.
+pub fn explains(before: Volume, calls: [Call], after: Volume) -> Bool {
+  reached = run_all(before, calls) catch _ { return false }
+  reached.bytes == after.bytes
+}
+
 fn Call.resolve(self, on: Volume) -> Operation {
   match self {
     :create(path) => :create(new_entry(on, path))
