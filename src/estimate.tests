@@ -14,6 +14,18 @@ test "it counts each call that leaves its own trace" {
   expect needed_for("create /a; link /a /b; append /a X", "unlink /a; unlink /b") == 2
 }
 
+test "it counts the calls that filled a gap" {
+  expect needed_for("", "create /t; create /a; unlink /t") == 3
+  expect needed_for("create /a", "create /t; rename /t /b") == 2
+
+  // The truncate isn't counted, since another call might have freed the block.
+  expect needed_for("create /a; create /b", "append /a X; append /b Y; truncate /a") == 2
+}
+
+test "one directory can fill a gap in the inodes, the blocks and the slots" {
+  expect needed_for("", "mkdir /t; mkdir /a; rmdir /t") == 3
+}
+
 test "it never counts more calls than were made" (seed: u64, setup_size: u8) {
   var rng = random.new(seed), current = Volume.new()
   _ = scramble(edit current, setup_size % 32, edit rng)
