@@ -55,6 +55,22 @@ pub fn kind_at(inode: Inode) -> Address { inode_table + inode * inode_size }
 pub fn links_at(inode: Inode) -> Address { kind_at(inode) + 1 }
 pub fn pointer_at(inode: Inode, index: BlockIndex) -> Address { kind_at(inode) + 2 + index }
 
+// Returns the inode that a byte is part of, if it's in the inode table.
+pub fn inode_at(address: Address) -> Inode? {
+  Inode.of((address - inode_table).floor_div(inode_size))
+}
+
+// Returns the first inode that points to a data block.
+pub fn owner(bytes: Image, block: Block) -> Inode? {
+  for inode in 0..inode_count {
+    for index in 0..blocks_per_file {
+      if bytes[pointer_at(inode, index)] == block { return inode }
+    }
+  }
+
+  none
+}
+
 // Returns the address of an entry's name, which is followed by its inode.
 pub fn entry_at(block: Block, slot: Slot) -> Address { block_at(block) + slot * entry_size }
 
