@@ -111,15 +111,42 @@ pub fn Call.run(self, before: Volume) -> Volume {
 }
 
 pub fn run_all(before: Volume, calls: [Call]) -> Volume {
+  claim if succeeds { replay(before, calls) == result } else { replay(before, calls) is none }
+
   var current = before
-  for call in calls { current = call.run(current) }
+  for at, call in calls {
+    invariant replay(before, calls[..at]) == current
+
+    proof replay_joined(before, calls[..=at], calls[at + 1..])
+    current = call.run(current)
+  }
+
   current
 }
 
 // Returns whether the calls are all legal, and turn one volume into exactly the other.
 pub fn explains(before: Volume, calls: [Call], after: Volume) -> Bool {
+  claim result == (replay(before, calls) == after)
+
   reached = run_all(before, calls) catch _ { return false }
   reached.bytes == after.bytes
+}
+
+// What a sequence of calls means: the volume that it leaves, or none if any call isn't legal.
+pub spec fn replay(before: Volume, calls: [Call]) -> Volume? {
+  last = calls.last() else return before
+  outcome(last, try replay(before, calls[..calls.size - 1]))
+}
+
+fn outcome(call: Call, before: Volume) -> Volume? {
+  call.run(before) catch _ { none }
+}
+
+pub proof fn replay_joined(before: Volume, first: [Call], second: [Call]) {
+  claim replay(before, first + second)
+    == if replay(before, first) is some(middle) { replay(middle, second) } else { none }
+
+  if not second.is_empty() { replay_joined(before, first, second[..second.size - 1]) }
 }
 
 fn Call.resolve(self, on: Volume) -> Operation {

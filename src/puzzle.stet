@@ -17,7 +17,19 @@ pub type Puzzle {
   pub readonly hidden: List<Call>,
   pub readonly after: Volume,
 }
-  claim calls.explains(@before, @hidden, @after)
+  claim calls.replay(@before, @hidden) == @after
+
+// Returns none unless the calls are legal, and fewer wouldn't do. They may undo each other.
+pub fn Puzzle.of(before: Volume, hidden: [Call]) -> Puzzle? {
+  claim if result is some(puzzle) { puzzle.before == before and puzzle.hidden == hidden }
+
+  after = calls.run_all(before, hidden) catch _ { return none }
+  if hidden.is_empty() or search.shortest(before, after, hidden.size - 1) is not none {
+    return none
+  }
+
+  Puzzle { before, hidden, after }
+}
 
 pub fn Puzzle.generate(seed: Int, call_count: CallCount) -> Puzzle {
   claim result.hidden.size == call_count
@@ -28,16 +40,9 @@ pub fn Puzzle.generate(seed: Int, call_count: CallCount) -> Puzzle {
     var before = Volume.new()
     _ = scramble(edit before, rng.between(5, 10), edit rng)
 
-    var after = copy before
-    hidden = scramble(edit after, call_count, edit rng)
-    if not calls.explains(before, hidden, after) {
-      panic("scramble returns the calls that it made")
-    }
-
-    // Random calls may undo each other, or do what fewer could.
-    if search.shortest(before, after, call_count - 1) is none {
-      return Puzzle { before, hidden, after }
-    }
+    var scratch = copy before
+    hidden = scramble(edit scratch, call_count, edit rng)
+    if Puzzle.of(before, hidden) is some(puzzle) { return puzzle }
   }
 }
 
@@ -45,4 +50,9 @@ test "a puzzle takes exactly as many calls as it says" (seed: Int, call_count: C
   puzzle = Puzzle.generate(seed, call_count)
   expect search.shortest(puzzle.before, puzzle.after, max_calls)?.size == call_count
   expect puzzle == Puzzle.generate(seed, call_count)
+}
+
+test "calls that fewer could replace aren't a puzzle" {
+  hidden = calls.parse_all(each("", "create /a; unlink /a", "create /a; link /a /b; unlink /b"))
+  expect Puzzle.of(Volume.new(), hidden) is none
 }

@@ -1,0 +1,50 @@
+// A student's calls so far, in a puzzle that asks which calls were made.
+import ./calls { Call }
+import ./puzzle { Puzzle }
+import ./volume { Volume }
+
+pub type Attempt {
+  pub readonly puzzle: Puzzle,
+  pub readonly made: List<Call>,
+  pub readonly current: Volume,
+}
+  claim calls.replay(@puzzle.before, @made) == @current
+
+pub fn Attempt.new(take puzzle: Puzzle) -> Attempt {
+  claim result.puzzle == old puzzle and result.made.is_empty()
+
+  Attempt { current: puzzle.before, made: [], puzzle }
+}
+
+// Makes all of the calls, or none if any of them isn't legal.
+pub fn Attempt.make(edit self, more: [Call]) {
+  claim succeeds == (calls.replay(@puzzle.before, old @made + more) is not none)
+  claim @made == if succeeds { old @made + more } else { old @made }
+  claim @puzzle == old @puzzle
+
+  proof calls.replay_joined(@puzzle.before, @made, more)
+  @current = calls.run_all(@current, more)
+  @made.extend(more)
+}
+
+// Takes back the last call, and returns it.
+pub fn Attempt.undo(edit self) -> Call? {
+  claim match result {
+    some(call) => old @made == @made + [call]
+    none => (old @made).is_empty() and @made.is_empty()
+  }
+
+  claim @puzzle == old @puzzle
+
+  last = try @made.pop()
+  @current = calls.run_all(@puzzle.before, @made) catch _ { panic("these calls were legal") }
+  last
+}
+
+// The hidden calls play no part in this.
+pub fn Attempt.is_solved(self) -> Bool {
+  claim result
+    == (calls.replay(@puzzle.before, @made) is some(end) and end.bytes == @puzzle.after.bytes)
+
+  @current.bytes == @puzzle.after.bytes
+}
