@@ -1,6 +1,7 @@
 // A student's calls so far, in a puzzle that asks which calls were made.
 import ./calls { Call }
-import ./puzzle { Puzzle }
+import ./puzzle { Puzzle, max_calls }
+import ./search
 import ./volume { Volume }
 
 pub type Attempt {
@@ -47,4 +48,22 @@ pub fn Attempt.is_solved(self) -> Bool {
     == (calls.replay(@puzzle.before, @made) is some(end) and end.bytes == @puzzle.after.bytes)
 
   @current.bytes == @puzzle.after.bytes
+}
+
+pub type Hint = finish_with(List<Call>) | take_back(Call)
+
+// Returns the shortest way to finish from here. If that's beyond the search's reach, it says to
+// step back toward the start, which never is.
+pub fn Attempt.hint(self) -> Hint {
+  claim match result {
+    :finish_with(more) => calls.replay(@puzzle.before, @made + more) == @puzzle.after
+    :take_back(call) => @made.last() == call
+  }
+
+  if search.shortest(@current, @puzzle.after, max_calls) is some(more) {
+    proof calls.replay_joined(@puzzle.before, @made, more)
+    return :finish_with(more)
+  }
+
+  :take_back(@made.last() else panic("the start is never more than max_calls from the end"))
 }

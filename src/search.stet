@@ -12,7 +12,7 @@ import ./volume { NewEntry, Operation, Volume }
 
 // Returns none if it takes more than `limit` calls.
 pub fn shortest(from: Volume, goal: Volume, limit: Size) -> List<Call>? {
-  claim if result is some(found) { found.size <= limit and calls.explains(from, found, goal) }
+  claim if result is some(found) { found.size <= limit and calls.replay(from, found) == goal }
 
   var search = Search { goal }
   for allowance in calls_needed(from, goal)..=limit {
