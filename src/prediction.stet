@@ -1,0 +1,74 @@
+// A student's guess at the bytes after some calls. It starts as a copy of the bytes before them.
+import ./calls { Rejected }
+import ./layout { Address, Image, volume_size }
+import ./mismatch { first_mismatch }
+import ./puzzle { Puzzle }
+import ./view
+
+// Some bytes, and where they go.
+pub data Write { at: Address, bytes: List<u8> } where 1 <= bytes.size <= volume_size - at
+
+pub fn Write.text(self) -> Text { "{@at.hex(2)} {view.hex(@bytes)}" }
+
+// Reads an address and then bytes, such as `46 'c' 03`. Numbers are in hex.
+pub fn Write.parse(text: Str) -> Write {
+  words = text.words().list()
+  first = words.first() else ""
+  at: Address = parse_hex(first.trim_suffix(":"))
+    else fail Rejected { reason: "`{first}` isn't an address, which is a hex number from 00 to ff" }
+
+  bytes = words[1..].map(word => parse_byte(word))
+  if bytes.is_empty() {
+    fail Rejected { reason: "give the bytes to write at {at.hex(2)}" }
+  }
+
+  if bytes.size > volume_size - at { fail Rejected { reason: "that goes past the volume's end" } }
+  Write { at, bytes }
+}
+
+fn parse_byte(word: Str) -> u8 {
+  if word.bytes is ['\'', character, '\''] { return character }
+  parse_hex(word) else fail Rejected { reason: "`{word}` isn't a byte, such as 63 or 'c'" }
+}
+
+fn parse_hex(word: Str) -> u8? {
+  if word.size > 2 { none } else { u8.of(try word.parse_digits(16)) }
+}
+
+// Reads writes that are separated by semicolons.
+pub fn parse_all(line: Str) -> List<Write> {
+  line.split(';').filter(part => not part.is_blank()).map(part => Write.parse(part))
+}
+
+pub type Prediction { pub readonly puzzle: Puzzle, pub readonly writes: List<Write> = [] }
+
+pub fn Prediction.new(take puzzle: Puzzle) -> Prediction { Prediction { puzzle } }
+
+pub fn Prediction.write(edit self, more: [Write]) { @writes.extend(more) }
+pub fn Prediction.undo(edit self) -> Write? { @writes.pop() }
+
+pub fn Prediction.bytes(self) -> Image {
+  var bytes = @puzzle.before.bytes
+  for write in @writes {
+    bytes[write.at..write.at + write.bytes.size].copy_from(write.bytes)
+  }
+
+  bytes
+}
+
+pub fn Prediction.is_solved(self) -> Bool { @bytes() == @puzzle.after.bytes }
+
+// Returns the right bytes for the first row that has a wrong one, or none if they're all right.
+pub fn hint(guess: Image, goal: Image) -> Write? {
+  claim (result is none) == (guess == goal)
+
+  // It only writes right bytes, and one of them was wrong.
+  claim if result is some(write) { write.bytes == goal[write.at..write.at + write.bytes.size] }
+  claim if result is some(write) { write.bytes != guess[write.at..write.at + write.bytes.size] }
+
+  wrong = try first_mismatch(guess, goal)
+  size = view.row_size(wrong)
+  at = wrong - wrong % size
+  prove goal[at..at + size][wrong - at] != guess[at..at + size][wrong - at]
+  Write { at, bytes: goal[at..at + size] }
+}

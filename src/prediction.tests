@@ -1,0 +1,57 @@
+import ./puzzle { CallCount }
+import ./samples { puzzle_of }
+
+test "a byte is in hex, or is a character in quotes" {
+  expect Write.parse(each("46 63 03", "46: 'c' 3", " 46\t63  03 "))
+    == Write { at: 0x46, bytes: [0x63, 3] }
+  expect parse_all("FF Ff;; 0 ':';")
+    == [Write { at: 255, bytes: [255] }, Write { at: 0, bytes: [0x3a] }]
+}
+
+fn reason_for(line: Str) -> Text {
+  _ = parse_all(line) catch e { return e.reason }
+  "it was accepted"
+}
+
+test "a write that's badly written says how" {
+  (line, reason) = each(
+    ("100 00", "`100` isn't an address, which is a hex number from 00 to ff"),
+    ("mkdir /a", "`mkdir` isn't an address, which is a hex number from 00 to ff"),
+    ("2c", "give the bytes to write at 2c"),
+    ("2c 01 z", "`z` isn't a byte, such as 63 or 'c'"),
+    ("2c -1", "`-1` isn't a byte, such as 63 or 'c'"),
+    ("ff 00 00", "that goes past the volume's end"),
+  )
+
+  expect reason_for(line) == reason
+}
+
+test "any text is read or rejected" (text: Text) {
+  _ = parse_all(text) catch _ { [] }
+}
+
+test "a prediction is right only when every byte is" {
+  var prediction = Prediction.new(puzzle_of("", "create /a"))
+  prediction.write(parse_all("00 c0; 24 01 01; 44 'a' 02"))
+  expect not prediction.is_solved()
+  prediction.write(parse_all("45 01"))
+  expect prediction.is_solved()
+  prediction.write(parse_all("ff 01"))
+  expect not prediction.is_solved()
+  expect prediction.undo() == Write { at: 255, bytes: [1] } and prediction.is_solved()
+}
+
+test "typing the hints puts any prediction right" (
+  seed: u32,
+  call_count: CallCount,
+  scribbles: List<(Address, u8)>,
+) {
+  var prediction = Prediction.new(Puzzle.generate(seed, call_count))
+  prediction.write(scribbles.map(((at, byte)) => Write { at, bytes: [byte] }))
+  for _ in 0..volume_size {
+    write = hint(prediction.bytes(), prediction.puzzle.after.bytes) else break
+    prediction.write(parse_all(write.text()))
+  }
+
+  expect prediction.is_solved()
+}
