@@ -49,6 +49,8 @@ pub fn Call.text(self) -> Text {
   "{@verb().name} {operands}"
 }
 
+pub fn line_of(calls: [Call]) -> Text { calls.map(call => call.text()).join("; ") }
+
 fn path_text(path: [Name]) -> Text { "/" + path.map(name => "{Char(name)}").join("/") }
 
 // A line that can't be understood or carried out, with the reason in a student's words.

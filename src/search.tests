@@ -4,7 +4,7 @@ import ./scramble { scramble }
 
 fn answer_to(setup: Str, hidden: Str, limit: Size = 8) -> Text? {
   found = try shortest(made_by(setup), made_by("{setup}; {hidden}"), limit)
-  found.map(call => call.text()).join("; ")
+  calls.line_of(found)
 }
 
 test "calls that cancel out or merge aren't counted" {

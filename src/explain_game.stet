@@ -1,0 +1,105 @@
+// The puzzle in which a student sees the volume before and after, and names the calls.
+import ./attempt { Attempt }
+import ./calls { Call, Rejected, Verb }
+import ./mismatch
+import ./puzzle { Puzzle, max_calls }
+import ./session { Game }
+import ./view { Column }
+
+pub type ExplainGame { attempt: Attempt }
+
+pub fn ExplainGame.new(take puzzle: Puzzle) -> ExplainGame {
+  ExplainGame { attempt: Attempt.new(puzzle) }
+}
+
+pub ExplainGame is Game {
+  fn question(self) -> Text {
+    before = Column { title: "BEFORE", bytes: @attempt.puzzle.before.bytes }
+    """
+      {view.draw([before, @after_column()])}
+
+      Which calls did that? It takes {@minimum().with_noun("call")}, and any that give these bytes are right.
+      Write them like `mkdir /a; append /a/b X; rename /a /c`, or type `help`.
+      The calls are {Verb.all.map(verb => verb.name).join(", ")}.
+      """
+  }
+
+  fn enter(edit self, line: Str) -> Bool fails Rejected {
+    had = @attempt.made.size
+    @attempt.make(calls.parse_all(line))
+    had < @minimum() <= @attempt.made.size
+  }
+
+  fn undo(edit self) -> Text? { @attempt.undo().map(call => call.text()) }
+  fn restart(edit self) { @attempt = Attempt.new(@attempt.puzzle) }
+  fn is_solved(self) -> Bool { @attempt.is_solved() }
+
+  fn progress(self) -> Text {
+    blocks = mismatch.wrong_blocks(@attempt.current.bytes, @attempt.puzzle.after.bytes)
+    "{@attempt.made.size.with_noun("call")} made. {blocks}"
+  }
+
+  fn work_so_far(self) -> Text {
+    yours = Column { title: "YOURS", bytes: @attempt.current.bytes }
+    made = if @attempt.made.is_empty() { "none yet" } else { calls.line_of(@attempt.made) }
+    "{view.draw([yours, @after_column()])}\n\nYour calls: {made}"
+  }
+
+  fn solution(self) -> Text {
+    "The hidden calls were: {calls.line_of(@attempt.puzzle.hidden)}"
+  }
+
+  fn praise(self) -> Text {
+    if @attempt.made == @attempt.puzzle.hidden { return "Right! That's just what happened." }
+    length = if @attempt.made.size == @minimum() {
+      "in as few calls as it can be done"
+    } else {
+      "in {@attempt.made.size} calls, though {@minimum()} would do"
+    }
+
+    "Right! You got the same bytes, {length}.\n{Game.solution(self)}"
+  }
+
+  fn first_mistake(self) -> Text {
+    (actual, expected) = (@attempt.current.bytes, @attempt.puzzle.after.bytes)
+    at = mismatch.first_mismatch(actual, expected) else panic("the puzzle isn't solved")
+    cause = match mismatch.last_change(@attempt.puzzle.before, @attempt.made, at) {
+      some(position) =>
+        "Your call {position + 1}, `{@attempt.made[position].text()}`, last changed it."
+      none => "None of your calls changed it."
+    }
+
+    "{mismatch.describe(actual, expected, at)}\n{cause}"
+  }
+
+  fn nudge(self) -> Text {
+    match @attempt.hint() {
+      :finish_with(more) =>
+        "{@distance(more)}\nThe next can be {more[0].verb().name}. Ask again to see it in full."
+      :take_back(call) => step_back(call)
+    }
+  }
+
+  fn next_step(self) -> Text {
+    match @attempt.hint() {
+      :finish_with(more) => "Try: {more[0].text()}"
+      :take_back(call) => step_back(call)
+    }
+  }
+}
+
+fn ExplainGame.minimum(self) -> Int { @attempt.puzzle.hidden.size }
+
+fn ExplainGame.after_column(self) -> Column {
+  Column { title: "AFTER", bytes: @attempt.puzzle.after.bytes }
+}
+
+fn ExplainGame.distance(self, more: [Call]) -> Text {
+  total = @attempt.made.size + more.size
+  detour = if total > @minimum() { " That makes {total}, where {@minimum()} would do." } else { "" }
+  "From here it takes {more.size.with_noun("more call")}.{detour}"
+}
+
+fn step_back(call: Call) -> Text {
+  "From here it would take more than {max_calls} calls, so take back `{call.text()}`.\nTry: undo"
+}

@@ -1,0 +1,74 @@
+import ./samples { puzzle_of }
+
+// Returns the reply to the last of these lines.
+fn reply_to(lines: [Str]) -> Text {
+  puzzle = puzzle_of("create /a", "create /t; create /b; unlink /t")
+  var conversation = session.start(ExplainGame.new(puzzle)), reply = ""
+  for line in lines {
+    expect not conversation.is_over
+    reply = conversation.respond(line)
+  }
+
+  expect reply.contains("Right!") == conversation.game.is_solved()
+  reply
+}
+
+const hidden_calls = "The hidden calls were: create /t; create /b; unlink /t"
+
+test "the hidden calls, other calls and more calls are all right" {
+  expect reply_to(["create /t; create /b", "unlink /t"]) == "Right! That's just what happened."
+  expect reply_to(["mkdir /q", "create /b", "rmdir /q"])
+    == "Right! You got the same bytes, in as few calls as it can be done.\n{hidden_calls}"
+  expect reply_to(["mkdir /q; create /b; rename /q /r", "rmdir /r"])
+    == "Right! You got the same bytes, in 4 calls, though 3 would do.\n{hidden_calls}"
+}
+
+test "a line is judged by where it ends, and an undo can solve the puzzle" {
+  overshoot = "mkdir /q; create /b; rmdir /q; create /c"
+  expect reply_to([overshoot]).starts_with("Not yet.")
+  expect reply_to([overshoot, "undo"]).starts_with("Took back `create /c`. Right!")
+}
+
+test "a wrong answer is explained once it has the stated number of calls" {
+  expect reply_to(["create /t; create /c"]) == "2 calls made. Blocks 0, 2 and 4 aren't right yet."
+  expect reply_to(["create /t; create /c", "unlink /t"]) == """
+    Not yet. The first mismatch is at 48, in block 4: the name in slot 4.
+    You have 63 (c), and it should be 62 (b).
+    After . and .., a new name takes the lowest free slot, even in a rename.
+    Your call 2, `create /c`, last changed it.
+    """
+}
+
+test "checking or quitting explains a shorter one" {
+  expect reply_to(["append /a X", each("check", "quit")])
+    .ends_with("None of your calls changed it.")
+  expect reply_to(["append /a X", "check", "quit"]) == "Not solved."
+}
+
+test "a hint is a nudge, and then a call" {
+  expect reply_to(["mkdir /q", "hint"])
+    == "From here it takes 2 more calls.\nThe next can be create. Ask again to see it in full."
+  expect reply_to(["mkdir /q", "hint", "hint"]) == "Try: create /b"
+  expect reply_to(["hint", "append /a X", "hint"])
+    .starts_with("From here it takes 4 more calls. That makes 5, where 3 would do.")
+}
+
+test "a hint may be to undo" {
+  stray = "mkdir /c; link /a /d; link /a /e; link /a /f; link /a /c/g; link /a /c/h; link /a /c/i"
+  expect reply_to([stray, "link /a /c/j; append /a X", "hint"])
+    == "From here it would take more than 8 calls, so take back `append /a X`.\nTry: undo"
+}
+
+test "a refused line, an undo and a reset leave no calls behind" {
+  expect reply_to(["create /b; rmdir /b"]).starts_with("Nothing changed: `rmdir /b` isn't legal")
+  lines =
+    each(["create /b; rmdir /b", ""], ["create /b", "undo"], ["create /b; create /c", "reset"])
+  expect reply_to([lines[0], lines[1], "mine"]).ends_with("Your calls: none yet")
+  expect reply_to(["undo"]) == "There's nothing to take back."
+}
+
+test "control characters aren't echoed" {
+  expect reply_to(["\u{1b}c"]) == "Nothing changed: there's no call named `\u{fffd}c`."
+}
+
+test "giving up shows the hidden calls" { expect reply_to(["answer"]) == hidden_calls }

@@ -1,0 +1,35 @@
+// These tests run the real main on a simulated machine.
+import server/scenarios { run_command }
+
+fn with_tool(scene: fn()) { scenarios.run(main, autostart: false, scene) }
+
+// Students pass seeds to each other, so a seed has to keep its puzzle.
+test "a right answer exits with 0" with scenarios {
+  with_tool(() => {
+    result = run_command("explain --seed 3", input: "rmdir /p\r\nappend /z U; mkdir /b")
+    expect result.exit_code == 0 and result.stderr == ""
+    expect result.stdout.starts_with("Puzzle --seed 3 --calls 3\n")
+    expect result.stdout.ends_with("Right! That's just what happened.\n")
+  })
+}
+
+test "an answer that's cut short is explained, and exits with 1" with scenarios {
+  with_tool(() => {
+    result = run_command("explain --seed 3", input: "rmdir /p\n")
+    expect result.exit_code == 1 and result.stdout.contains("Not solved. The first mismatch is at")
+    expect run_command("explain --seed 3", input: "answer\n").exit_code == 1
+  })
+}
+
+test "a random puzzle says how to get it again" with scenarios {
+  with_tool(() => {
+    first = run_command("explain --calls 2").stdout
+    options = first.lines()[0].trim_prefix("Puzzle ")
+    expect run_command("explain {options}").stdout == first
+  })
+}
+
+test "bad options exit with 2" with scenarios {
+  arguments = each("", "guess", "explain --calls 0", "explain --calls 9", "explain --seed x")
+  with_tool(() => { expect run_command(arguments).exit_code == 2 })
+}

@@ -1,0 +1,106 @@
+// The conversation with a student, which is the same for each kind of puzzle.
+import printf
+import ./calls { Rejected }
+
+pub trait Game {
+  // The puzzle and what to do about it.
+  question(self) -> Text
+
+  // Adds a line to the student's answer, and returns whether that makes a whole answer.
+  enter(edit self, line: Str) -> Bool fails Rejected
+
+  // Takes back the last thing that was entered, and returns it.
+  undo(edit self) -> Text?
+
+  restart(edit self)
+  is_solved(self) -> Bool
+  progress(self) -> Text
+  work_so_far(self) -> Text
+  solution(self) -> Text
+
+  // This is only asked for once the puzzle is solved.
+  praise(self) -> Text
+
+  // These are only asked for while it isn't.
+  first_mistake(self) -> Text
+  nudge(self) -> Text
+  next_step(self) -> Text
+}
+
+table Command | purpose: Str {
+  hint        | "get a nudge, and then the next step if you ask again"
+  check       | "explain the first byte that you have wrong"
+  mine        | "show the volume as you have it"
+  show        | "show the puzzle again"
+  undo        | "take back your last step"
+  reset       | "start again"
+  answer      | "give up, and see an answer"
+  help        | "list these commands"
+  quit        | "stop"
+}
+
+pub type Session<G: Game> {
+  pub readonly game: G,
+  pub readonly is_over: Bool = false,
+
+  // What the student has been told since their answer last changed.
+  was_nudged: Bool = false,
+  knows_mistake: Bool = true,  // An answer that hasn't been begun needs no explanation.
+}
+
+pub fn start<G: Game>(take game: G) -> Session<G> { Session { game } }
+
+pub fn Session.respond(edit self, line: Str) -> Text {
+  if Command.from_name(line.trim()) is some(command) { return @obey(command) }
+  if line.is_blank() { return "" }
+  is_whole = @game.enter(line) catch rejected {
+    return "Nothing changed: {printf.replace_control_chars(rejected.reason)}."
+  }
+
+  @after_change(is_whole)
+}
+
+// Ends the session, as when the input runs out.
+pub fn Session.finish(edit self) -> Text {
+  @is_over = true
+  if @knows_mistake { "Not solved." } else { "Not solved. {@game.first_mistake()}" }
+}
+
+fn Session.obey(edit self, command: Command) -> Text {
+  match command {
+    :hint => if replace(edit @was_nudged, true) { @game.next_step() } else { @game.nudge() }
+    :check => @explain_mistake()
+    :mine => @game.work_so_far()
+    :show => @game.question()
+    :undo => {
+      step = @game.undo() else return "There's nothing to take back."
+      "Took back `{step}`. {@after_change(false)}"
+    }
+    :reset => {
+      @game.restart()
+      @after_change(false)
+    }
+    :answer => {
+      @is_over = true
+      @game.solution()
+    }
+    :help => Command.all.map(each => "  {each.name.pad_end(8)}{each.purpose}").join("\n")
+    :quit => @finish()
+  }
+}
+
+fn Session.after_change(edit self, is_whole: Bool) -> Text {
+  @was_nudged = false
+  @knows_mistake = false
+  if @game.is_solved() {
+    @is_over = true
+    return @game.praise()
+  }
+
+  if is_whole { @explain_mistake() } else { @game.progress() }
+}
+
+fn Session.explain_mistake(edit self) -> Text {
+  @knows_mistake = true
+  "Not yet. {@game.first_mistake()}"
+}
