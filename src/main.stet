@@ -1,16 +1,18 @@
-// whichcall explain [--seed N] [--calls N]
+// whichcall explain|predict [--seed N] [--calls N]
 //
 // Sets a puzzle, and reads the student's answer from standard input. It exits with 0 if the puzzle
 // was solved, with 1 if it wasn't, and with 2 if the options or the input couldn't be read.
 import cli
 import io
 import ./explain_game { ExplainGame }
+import ./predict_game { PredictGame }
 import ./puzzle { CallCount, Puzzle }
 import ./session { Game }
 
 // Sets puzzles about what file system calls do to the bytes of a tiny volume.
 type Command =
   | explain(Options)  // see the blocks before and after, and name the calls
+  | predict(Options)  // see the blocks and the calls, and say what changes
 
 data Options {
   seed: Int?,            // which puzzle to set, or else a random one
@@ -27,6 +29,7 @@ fn main() -> u8 {
   command = cli.read<Command>("whichcall") catch e { return cli.report(e) }
   is_solved = match command {
     :explain(options) => play(ExplainGame.new(announce_puzzle(options)))
+    :predict(options) => play(PredictGame.new(announce_puzzle(options)))
   } catch e {
     return io.report(2, "whichcall: {e}")
   }

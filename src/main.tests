@@ -21,6 +21,13 @@ test "an answer that's cut short is explained, and exits with 1" with scenarios 
   })
 }
 
+test "a prediction exits with 0 only if it's right" with scenarios {
+  with_tool(() => {
+    expect run_command("predict --seed 3 --calls 1", input: "00 00\n").exit_code == 1
+    expect run_command("predict --seed 3 --calls 1", input: "10 fe; 27 06; 60 'N'\n").exit_code == 0
+  })
+}
+
 test "a random puzzle says how to get it again" with scenarios {
   with_tool(() => {
     first = run_command("explain --calls 2").stdout
