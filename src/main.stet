@@ -1,4 +1,5 @@
 // whichcall explain|predict [--seed N] [--calls N]
+// whichcall rules
 //
 // Sets a puzzle, and reads the student's answer from standard input. It exits with 0 if the puzzle
 // was solved, with 1 if it wasn't, and with 2 if the options or the input couldn't be read.
@@ -7,12 +8,14 @@ import io
 import ./explain_game { ExplainGame }
 import ./predict_game { PredictGame }
 import ./puzzle { CallCount, Puzzle }
+import ./rules
 import ./session { Game }
 
 // Sets puzzles about what file system calls do to the bytes of a tiny volume.
 type Command =
   | explain(Options)  // see the blocks before and after, and name the calls
   | predict(Options)  // see the blocks and the calls, and say what changes
+  | rules             // print how the volume is laid out, and what each call does
 
 data Options {
   seed: Int?,            // which puzzle to set, or else a random one
@@ -30,6 +33,10 @@ fn main() -> u8 {
   is_solved = match command {
     :explain(options) => play(ExplainGame.new(announce_puzzle(options)))
     :predict(options) => play(PredictGame.new(announce_puzzle(options)))
+    :rules => {
+      Console.print(rules.text())
+      return 0
+    }
   } catch e {
     return io.report(2, "whichcall: {e}")
   }

@@ -36,6 +36,14 @@ test "a random puzzle says how to get it again" with scenarios {
   })
 }
 
+test "the rules can be read before a puzzle or during one" with scenarios {
+  with_tool(() => {
+    result = run_command("rules")
+    expect result.exit_code == 0 and result.stdout.contains("append PATH LETTER")
+    expect run_command("predict", input: "help\nrules\n").stdout.contains(result.stdout)
+  })
+}
+
 test "bad options exit with 2" with scenarios {
   arguments = each("", "guess", "explain --calls 0", "explain --calls 9", "explain --seed x")
   with_tool(() => { expect run_command(arguments).exit_code == 2 })

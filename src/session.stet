@@ -1,6 +1,7 @@
 // The conversation with a student, which is the same for each kind of puzzle.
 import printf
 import ./calls { Rejected }
+import ./rules
 
 pub trait Game {
   // The puzzle and what to do about it.
@@ -35,6 +36,7 @@ table Command | purpose: Str {
   undo        | "take back your last step"
   reset       | "start again"
   answer      | "give up, and see an answer"
+  rules       | "say how the volume is laid out, and what each call does"
   help        | "list these commands"
   quit        | "stop"
 }
@@ -84,6 +86,7 @@ fn Session.obey(edit self, command: Command) -> Text {
       @is_over = true
       @game.solution()
     }
+    :rules => rules.text()
     :help => Command.all.map(each => "  {each.name.pad_end(8)}{each.purpose}").join("\n")
     :quit => @finish()
   }
