@@ -41,7 +41,7 @@ pub PredictGame is Game {
   fn progress(self) -> Text { "{@prediction.writes.size.with_noun("change")} written." }
 
   fn work_so_far(self) -> Text {
-    view.draw([@before_column(), Column { title: "YOURS", bytes: @prediction.bytes() }])
+    view.draw([@before_column(), Column { title: "YOURS", bytes: @prediction.bytes }])
   }
 
   fn solution(self) -> Text {
@@ -51,7 +51,7 @@ pub PredictGame is Game {
   fn praise(self) -> Text { "Right! Every byte matches." }
 
   fn first_mistake(self) -> Text {
-    (guess, puzzle) = (@prediction.bytes(), @prediction.puzzle)
+    (guess, puzzle) = (@prediction.bytes, @prediction.puzzle)
     at = mismatch.first_mismatch(guess, @goal()) else panic("the puzzle isn't solved")
     cause = match mismatch.last_change(puzzle.before, puzzle.hidden, at) {
       some(position) => "Call {position + 1}, `{puzzle.hidden[position].text()}`, last changes it."
@@ -62,7 +62,7 @@ pub PredictGame is Game {
   }
 
   fn nudge(self) -> Text {
-    blocks = mismatch.wrong_blocks(@prediction.bytes(), @goal())
+    blocks = mismatch.wrong_blocks(@prediction.bytes, @goal())
     "{blocks}\nLook at the row at {@next_write().at.hex(2)}. Ask again to see its bytes."
   }
 
@@ -76,5 +76,5 @@ fn PredictGame.before_column(self) -> Column {
 }
 
 fn PredictGame.next_write(self) -> Write {
-  prediction.hint(@prediction.bytes(), @goal()) else panic("the puzzle isn't solved")
+  prediction.hint(@prediction.bytes, @goal()) else panic("the puzzle isn't solved")
 }

@@ -40,23 +40,34 @@ pub fn parse_all(line: Str) -> List<Write> {
   line.split(';').filter(part => not part.is_blank()).map(part => Write.parse(part))
 }
 
-pub type Prediction { pub readonly puzzle: Puzzle, pub readonly writes: List<Write> = [] }
-
-pub fn Prediction.new(take puzzle: Puzzle) -> Prediction { Prediction { puzzle } }
-
-pub fn Prediction.write(edit self, more: [Write]) { @writes.extend(more) }
-pub fn Prediction.undo(edit self) -> Write? { @writes.pop() }
-
-pub fn Prediction.bytes(self) -> Image {
-  var bytes = @puzzle.before.bytes
-  for write in @writes {
-    bytes[write.at..write.at + write.bytes.size].copy_from(write.bytes)
-  }
-
-  bytes
+pub type Prediction {
+  pub readonly puzzle: Puzzle,
+  pub readonly writes: List<Write> = [],
+  pub readonly bytes: Image,  // These are the puzzle's first bytes, with all of the writes applied.
 }
 
-pub fn Prediction.is_solved(self) -> Bool { @bytes() == @puzzle.after.bytes }
+pub fn Prediction.new(take puzzle: Puzzle) -> Prediction {
+  Prediction { bytes: puzzle.before.bytes, puzzle }
+}
+
+pub fn Prediction.write(edit self, more: [Write]) {
+  for write in more {
+    @bytes[write.at..write.at + write.bytes.size].copy_from(write.bytes)
+  }
+
+  @writes.extend(more)
+}
+
+// Takes back the last write, and returns it.
+pub fn Prediction.undo(edit self) -> Write? {
+  last = try @writes.pop()
+  earlier = replace(edit @writes, [])
+  @bytes = @puzzle.before.bytes
+  @write(earlier)
+  last
+}
+
+pub fn Prediction.is_solved(self) -> Bool { @bytes == @puzzle.after.bytes }
 
 // Returns the right bytes for the first row that has a wrong one, or none if they're all right.
 pub fn hint(guess: Image, goal: Image) -> Write? {

@@ -49,7 +49,7 @@ test "typing the hints puts any prediction right" (
   var prediction = Prediction.new(Puzzle.generate(seed, call_count))
   prediction.write(scribbles.map(((at, byte)) => Write { at, bytes: [byte] }))
   for _ in 0..volume_size {
-    write = hint(prediction.bytes(), prediction.puzzle.after.bytes) else break
+    write = hint(prediction.bytes, prediction.puzzle.after.bytes) else break
     prediction.write(parse_all(write.text()))
   }
 
