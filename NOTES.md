@@ -7,8 +7,8 @@
   byte for byte.
 - Is a longer answer than the stated number of calls right? Here it is, since it's legal and
   produces the shown bytes. The student is told that there's a shorter one.
-- May a hint say to take a call back? Here it does, but only when no short answer continues from
-  the student's position.
+- May a hint say to take a call back? Here it does, but only when it would take more than 8 calls
+  to finish from the student's position.
 
 ## Rules that must always hold
 1. If my calls are legal and produce the bytes shown, I'm told that I'm right, whatever the hidden
@@ -18,3 +18,12 @@
 4. When I'm wrong, the byte that I'm pointed to really is wrong, and every byte before it is right.
 5. Every volume that I'm shown is a sound file system, and none of its bytes is hidden from me.
 6. A line that's refused changes nothing.
+
+## Other rules
+- A path's leading slash is optional, and `.` and `..` can't be used in one. C's punctuation, as in
+  `link("/a", "/b")`, is ignored.
+- A line is judged by where it ends, and the puzzle ends as soon as a line leaves the right bytes.
+- A wrong sequence of calls is explained when it reaches the stated length, on `check`, and on
+  stopping. A wrong prediction is explained only on `check` and on stopping.
+- `undo` takes back one call or one write, even if its line had several.
+- `answer` ends the puzzle as unsolved.

@@ -1,3 +1,70 @@
 # Which Call Did That
 
-A teaching command that shows a tiny file system's blocks before and after hidden calls.
+A teaching command that shows a tiny file system's bitmaps, inodes and directory blocks before and
+after some hidden calls. You name the calls, or you're given the calls and predict the bytes.
+
+    stet build                            # writes tmp/main
+    tmp/main rules                        # the volume's layout, and the eight calls
+    tmp/main explain                      # name three hidden calls
+    tmp/main predict --calls 1            # say what one call changes
+    tmp/main explain --seed 7 --calls 5   # the same options always give the same puzzle
+
+A puzzle takes from 1 to 8 calls, and the number that it states is the fewest that can do it. Any
+legal calls that give the same bytes are right. Here's part of `explain --seed 3 --calls 1`:
+
+                  BEFORE                           AFTER
+    block 1       block bitmap                     block bitmap
+    * 10 0 to 7   fc           11111100            fe           11111110
+    block 2       inodes                           inodes
+    * 24 inode 1  01 01 05 00  file links=1 [5]    01 01 05 06  file links=1 [5 6]
+    block 4       directory, inode 0               directory, inode 0
+      46          68 02        h -> inode 2        68 02        h -> inode 2
+      48          75 01        u -> inode 1        75 01        u -> inode 1
+    block 6       no owner                         file, inode 1
+    * 60          00 00        -                   4e 00        data N
+
+    > append /h N
+    Not yet. The first mismatch is at 27, in block 2: inode 1's second block.
+    You have 00 (no block), and it should be 06 (block 6).
+    An inode lists its blocks in order. Each was the lowest free when it was taken.
+    None of your calls changed it.
+
+    > hint
+    From here it takes 2 more calls. That makes 3, where 1 would do.
+    The next can be truncate. Ask again to see it in full.
+
+At the prompt you can also type `check`, `mine`, `show`, `undo`, `reset`, `answer`, `rules`, `help`
+or `quit`. An answer can be piped in too. The exit code is 0 if the puzzle was solved, 1 if it
+wasn't, and 2 for a bad option or unreadable input.
+
+    echo 'append /u N' | tmp/main explain --seed 3 --calls 1
+    echo "10 fe; 27 06; 60 'N'" | tmp/main predict --seed 3 --calls 1
+
+## How hints are found
+src/search.stet is an iterative deepening A* search over the volume's 256 bytes. src/estimate.stet
+guides it, by counting the calls that the remaining differences are sure to need. In 300,000 random
+positions the median search took 14 µs and the slowest 0.2 s. The slowest that a hunt for hard
+positions found took half a second.
+
+## What's proved, and what isn't
+Proved, for code that returns and doesn't panic:
+- Your calls count as solving a puzzle exactly when they're all legal and leave the "after" bytes.
+  If any call on a line isn't legal, none of that line is kept. Which calls are legal, and what
+  each one writes, is only tested.
+- A puzzle has as many hidden calls as you asked for, and they turn "before" into "after".
+- The byte that's picked as the first mismatch is wrong, and every byte before it is right. The
+  words that explain it are only tested.
+- In a prediction, a hint's bytes are all right, and at least one of them is one that you had wrong.
+
+Checked on every call:
+- The calls that a hint is taken from are replayed from your position, and have to reach the
+  "after" bytes.
+
+Only tested:
+- That no shorter answer exists, which also makes each hint a step closer. The search is compared
+  with a plain breadth-first one, and with random calls.
+- That following the hints solves the puzzle, from random positions and at a real terminal.
+- That the calls behave as the rules say, and leave a sound file system. They're compared with a
+  plain model.
+- That the drawing shows every byte that isn't zero.
+- Reading what you type, keeping your prediction, and the replies and exit codes.
