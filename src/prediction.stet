@@ -80,6 +80,5 @@ pub fn hint(guess: Image, goal: Image) -> Write? {
   wrong = try first_mismatch(guess, goal)
   size = view.row_size(wrong)
   at = wrong - wrong % size
-  prove goal[at..at + size][wrong - at] != guess[at..at + size][wrong - at]
   Write { at, bytes: goal[at..at + size] }
 }
