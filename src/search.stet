@@ -59,7 +59,7 @@ fn Search.can_finish(edit self, position: Volume, allowance: Int) -> Bool {
   false
 }
 
-fn operations_toward(position: Volume, goal: Volume) -> List<Operation> {
+pub fn operations_toward(position: Volume, goal: Volume) -> List<Operation> {
   var new_entries = List<NewEntry>(), operations = List<Operation>()
   for directory in 0..inode_count {
     if not position.is_directory(directory) { continue }

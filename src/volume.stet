@@ -90,6 +90,10 @@ fn Volume.first_free_inode(self) -> Inode? {
   Inode.of(try layout.first_free(@bytes.load_be16(inode_bitmap)))
 }
 
+pub fn Volume.removal_of(self, entry: Address) -> Operation {
+  if @is_file(@inode_in(entry)) { :unlink(entry) } else { :rmdir(entry) }
+}
+
 // Lists the operations that may be legal, given the new entries to use and the letter to append.
 pub fn Volume.list_operations(
   self,
@@ -106,7 +110,7 @@ pub fn Volume.list_operations(
   }
 
   @each_entry(entry => {
-    operations.push(if @is_file(@inode_in(entry)) { :unlink(entry) } else { :rmdir(entry) })
+    operations.push(@removal_of(entry))
     for new in new_entries { operations.push(:rename(entry, new)) }
   })
 }

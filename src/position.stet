@@ -1,0 +1,314 @@
+// A volume as the search sees it: a few words of bits that say what's in use, and which of that can
+// stay as it is until the goal is reached.
+//
+// It has no names or letters, since neither affects where anything is put. A new entry is taken to
+// get the name that the goal has in its slot, if that name is free, and a new block the goal's
+// letter. Any answer can be relabeled to do that, so no length is missed.
+import ./bits { any_item, each_item, has }
+import ./layout {
+  Block, Inode, block_at, blocks_per_file, entry_at, first_name_slot, inode_count, root, slot_count,
+}
+import ./volume { Volume }
+
+// A slot of a directory, numbered as 8 times the directory's inode plus the slot.
+pub type Place = Int where 0 <= it < inode_count * slot_count
+
+// These are sets, with item 0 in the lowest bit.
+pub type Places = u64
+pub type Inodes = u8
+pub type Blocks = u16
+
+// Every place but those of . and ..
+pub const name_places: Places = 0xfcfc_fcfc_fcfc_fcfc
+
+// What's in use on a volume. Its link counts and its . and .. entries follow from this.
+pub data Shape {
+  // Word n has bit n of the inode in each place. A free place has 0, as no name leads to the root.
+  inode_bits: [Places; 3] = [0; 3],
+
+  // Each inode has a byte, with its first block in the low half and its second in the high half.
+  pointers: u64 = 0,
+  blocks: Blocks = (1 << layout.first_data_block) - 1,
+  files: Inodes = 0,
+  directories: Inodes = 0,
+}
+
+fn Shape.of(volume: Volume) -> Shape {
+  var shape = Shape {}
+  for inode in 0..inode_count {
+    shape.files |= u8(volume.is_file(inode)) << inode
+    shape.directories |= u8(volume.is_directory(inode)) << inode
+    for index in 0..blocks_per_file { shape.add_block(inode, volume.block(inode, index)) }
+  }
+
+  volume.each_entry(entry => shape.toggle_name(place_of(volume, entry), volume.inode_in(entry)))
+  shape
+}
+
+fn place_of(volume: Volume, entry: layout.Address) -> Place {
+  volume.directory_of(entry) * slot_count + entry % layout.block_size / layout.entry_size
+}
+
+pub fn Shape.inodes(self) -> Inodes { @files | @directories }
+pub fn Shape.names(self) -> Places { @inode_bits[0] | @inode_bits[1] | @inode_bits[2] }
+
+pub inline fn Shape.names_of(self, inode: Inode) -> Places {
+  var names = @names()
+  for n in 0..3 { names &= @inode_bits[n] ^ (u64(inode >> n & 1) -% 1) }
+  names
+}
+
+pub inline fn Shape.inode_in(self, place: Place) -> Inode {
+  Int(
+    (@inode_bits[0] >> place & 1)
+      | (@inode_bits[1] >> place & 1) << 1
+      | (@inode_bits[2] >> place & 1) << 2
+  )
+}
+
+pub fn Shape.pointers_of(self, inode: Inode) -> u8 { u8.wrap(@pointers >> (8 * inode)) }
+
+pub inline fn Shape.blocks_of(self, inode: Inode) -> Blocks {
+  pointers = @pointers_of(inode)
+  (u16(1) << (pointers & 15) | u16(1) << (pointers >> 4)) & ~u16(1)
+}
+
+inline fn Shape.toggle_name(edit self, place: Place, inode: Inode) {
+  for n in 0..3 { @inode_bits[n] ^= u64(inode >> n & 1) << place }
+}
+
+inline fn Shape.add_block(edit self, inode: Inode, block: Block) {
+  half = if @pointers_of(inode) == 0 { 0 } else { 4 }
+  @pointers |= u64(block) << (8 * inode + half)
+  @blocks |= u16(1) << block
+}
+
+// Returns the lowest free slot of each directory that has one.
+fn Shape.next_places(self) -> Places {
+  var next: Places = 0
+  each_item(@directories, directory => {
+    free = places_in(directory) & ~@names()
+    next |= free & (0 -% free)
+  })
+
+  next
+}
+
+fn Shape.is_within(self, directory: Inode, ancestor: Inode) -> Bool {
+  var at = directory
+  while at != ancestor and at != root { at = directory_of(@names_of(at).trailing_zeros()) }
+  at == ancestor
+}
+
+pub fn directory_of(place: Place) -> Inode { place / slot_count }
+pub fn places_in(directory: Inode) -> Places { (name_places & 0xff) << (slot_count * directory) }
+
+pub data Goal {
+  shape: Shape,
+
+  // For each entry at the start, the other slot of its directory that needs its name, as a bit.
+  waiting_for: [u8; inode_count * slot_count],
+}
+
+pub type Position {
+  pub readonly shape: Shape,
+
+  // These are as the goal has them. An inode never changes its kind, nor a directory its block. A
+  // name needs its directory and its inode to be kept too, and a block all of its file's others.
+  pub readonly kept_names: Places = 0,
+  pub readonly kept_blocks: Blocks = 0,
+  pub readonly kept_inodes: Inodes = 0,
+
+  // The files that are kept, but have a block that isn't.
+  pub readonly spoiled: Inodes = 0,
+
+  // How many more names each kept inode has than it should, and all the names of the others.
+  pub readonly extra_links: u8 = 0,
+
+  // The places that can't have their name yet, because another entry of that directory has it.
+  pub readonly waiting: Places = 0,
+}
+
+pub fn compare(from: Volume, to: Volume) -> (Position, Goal) {
+  var position = Position { shape: Shape.of(from) }
+  var goal = Goal { shape: Shape.of(to), waiting_for: [0; inode_count * slot_count] }
+  each_item(position.shape.inodes(), inode => position.compare_inode(from, to, goal, inode))
+  from.each_entry(entry => {
+    place = place_of(from, entry)
+    if not has(position.kept_inodes, directory_of(place)) { return }
+    wanted = place_of(to, to.find_entry(directory_of(place), from.bytes[entry]) else return)
+    inode = from.inode_in(entry)
+    if wanted != place {
+      position.waiting |= u64(1) << wanted
+      goal.waiting_for[place] = u8(1) << (wanted % slot_count)
+    } else if inode == to.inode_in(entry) and has(position.kept_inodes, inode) {
+      position.kept_names |= u64(1) << place
+    }
+  })
+
+  (position, goal)
+}
+
+fn Position.compare_inode(edit self, from: Volume, to: Volume, goal: Goal, inode: Inode) {
+  links = @shape.names_of(inode).count_ones()
+  if from.kind(inode) != to.kind(inode)
+      or (from.is_directory(inode) and from.block(inode) != to.block(inode)) {
+    @extra_links += u8(links)
+    return
+  }
+
+  @kept_inodes |= u8(1) << inode
+  @extra_links += u8(max(links - goal.shape.names_of(inode).count_ones(), 0))
+  for index in 0..blocks_per_file {
+    block = from.block(inode, index)
+    at = block_at(block)
+    if block != 0 and (block != to.block(inode, index) or from.bytes[at] != to.bytes[at]) {
+      @spoiled |= u8(1) << inode
+      return
+    }
+  }
+
+  @kept_blocks |= @shape.blocks_of(inode)
+}
+
+// An operation, without the name or the letter that it writes.
+pub type Move =
+  | create(to: Place)
+  | mkdir(to: Place)
+  | append(Inode)
+  | truncate(Inode)
+  | link(Inode, to: Place)
+  | remove(Place)
+  | rename(Place, to: Place)
+
+// Offers each legal move, with where it leads, until one is accepted. The order decides which of
+// several shortest answers a hint comes from.
+pub inline fn Position.any_move(self, goal: Goal, accept: fn(Move, Position) -> Bool) -> Bool {
+  next_places = @shape.next_places()
+  has_free_block = ~@shape.blocks != 0
+  if ~@shape.inodes() != 0 and any_item(next_places, to => {
+    accept(:create(to), @after_create(goal, to))
+      or (has_free_block and accept(:mkdir(to), @after_mkdir(goal, to)))
+  }) {
+    return true
+  }
+
+  if any_item(@shape.files, file => {
+    pointers = @shape.pointers_of(file)
+    (has_free_block and pointers >> 4 == 0 and accept(:append(file), @after_append(goal, file)))
+      or (pointers != 0 and accept(:truncate(file), @after_truncate(file)))
+      or any_item(next_places, to => accept(:link(file, to), @after_link(goal, file, to)))
+  }) {
+    return true
+  }
+
+  any_item(@shape.names(), from => {
+    inode = @shape.inode_in(from)
+    is_empty = @shape.names() & places_in(inode) == 0
+    if is_empty and accept(:remove(from), @after_remove(goal, from, inode)) { return true }
+    any_item(next_places, to => {
+      is_inside = if is_empty {
+        directory_of(to) == inode
+      } else {
+        @shape.is_within(directory_of(to), inode)
+      }
+
+      not is_inside and accept(:rename(from, to), @after_rename(goal, from, inode, to))
+    })
+  })
+}
+
+inline fn Position.after_create(self, goal: Goal, to: Place) -> Position {
+  file: Inode = (~@shape.inodes()).trailing_zeros()
+  var next = self
+  next.shape.files |= u8(1) << file
+  next.kept_inodes |= goal.shape.files & u8(1) << file
+  next.after_link(goal, file, to)
+}
+
+inline fn Position.after_mkdir(self, goal: Goal, to: Place) -> Position {
+  directory: Inode = (~@shape.inodes()).trailing_zeros()
+  block: Block = (~@shape.blocks).trailing_zeros()
+  var next = self
+  next.shape.directories |= u8(1) << directory
+  next.shape.add_block(directory, block)
+  if has(goal.shape.directories, directory) and goal.shape.pointers_of(directory) == block {
+    next.kept_inodes |= u8(1) << directory
+    next.kept_blocks |= u16(1) << block
+  }
+
+  next.after_link(goal, directory, to)
+}
+
+inline fn Position.after_append(self, goal: Goal, file: Inode) -> Position {
+  block: Block = (~@shape.blocks).trailing_zeros()
+  var next = self
+  next.shape.add_block(file, block)
+  pointers = goal.shape.pointers_of(file)
+  wanted = if @shape.pointers_of(file) == 0 { pointers & 15 } else { pointers >> 4 }
+  if has(@kept_inodes & ~@spoiled, file) and block == wanted {
+    next.kept_blocks |= u16(1) << block
+  } else {
+    next.spoiled |= @kept_inodes & u8(1) << file
+    next.kept_blocks &= ~@shape.blocks_of(file)
+  }
+
+  next
+}
+
+inline fn Position.after_truncate(self, inode: Inode) -> Position {
+  var next = self
+  next.shape.pointers &= ~(u64(0xff) << (8 * inode))
+  next.shape.blocks &= ~@shape.blocks_of(inode)
+  next.kept_blocks &= next.shape.blocks
+  next.spoiled &= ~(u8(1) << inode)
+  next
+}
+
+inline fn Position.after_link(self, goal: Goal, inode: Inode, to: Place) -> Position {
+  var next = self
+  next.extra_links += u8(@shape.names_of(inode).count_ones() >= @links_wanted(goal, inode))
+  next.add_name(goal, to, inode)
+  next
+}
+
+inline fn Position.after_remove(self, goal: Goal, from: Place, inode: Inode) -> Position {
+  links = @shape.names_of(inode).count_ones()
+  var next = self
+  next.extra_links -= u8(links > @links_wanted(goal, inode))
+  next.remove_name(goal, from, inode)
+  if links > 1 { return next }
+  next.shape.files &= ~(u8(1) << inode)
+  next.shape.directories &= ~(u8(1) << inode)
+  next.kept_inodes &= ~(u8(1) << inode)
+  next.after_truncate(inode)
+}
+
+inline fn Position.after_rename(
+  self,
+  goal: Goal,
+  from: Place,
+  inode: Inode,
+  to: Place,
+) -> Position {
+  var next = self
+  next.add_name(goal, to, inode)
+  next.remove_name(goal, from, inode)
+  next
+}
+
+inline fn Position.links_wanted(self, goal: Goal, inode: Inode) -> Int {
+  if has(@kept_inodes, inode) { goal.shape.names_of(inode).count_ones() } else { 0 }
+}
+
+inline fn Position.add_name(edit self, goal: Goal, place: Place, inode: Inode) {
+  @shape.toggle_name(place, inode)
+  can_stay = has(@kept_inodes, inode) & has(@kept_inodes, directory_of(place))
+  @kept_names |= u64(can_stay) << place & goal.shape.names_of(inode) & ~@waiting
+}
+
+inline fn Position.remove_name(edit self, goal: Goal, place: Place, inode: Inode) {
+  @shape.toggle_name(place, inode)
+  @kept_names &= ~(u64(1) << place)
+  @waiting &= ~(u64(goal.waiting_for[place]) << (slot_count * directory_of(place)))
+}
