@@ -1,9 +1,15 @@
 import random
 import ./samples { made_by }
 import ./scramble { scramble }
+import ./volume { Volume }
+
+fn needed_between(from: Volume, to: Volume) -> Int {
+  (start, goal) = position.compare(from, to)
+  calls_needed(start, goal)
+}
 
 fn needed_for(setup: Str, hidden: Str) -> Int {
-  calls_needed(made_by(setup), made_by("{setup}; {hidden}"))
+  needed_between(made_by(setup), made_by("{setup}; {hidden}"))
 }
 
 test "it counts each call that leaves its own trace" {
@@ -32,7 +38,7 @@ test "it never counts more calls than were made" (seed: u64, setup_size: u8) {
   var history: List<Volume> = [current]
   for _ in 0..30 {
     _ = scramble(edit current, 1, edit rng)
-    for made, earlier in history.reversed() { expect calls_needed(earlier, current) <= made + 1 }
+    for made, earlier in history.reversed() { expect needed_between(earlier, current) <= made + 1 }
     history.push(current)
   }
 }

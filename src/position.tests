@@ -1,7 +1,7 @@
 import random
 import ./labels { operation_for }
 import ./scramble { scramble }
-import ./search { operations_toward }
+import ./plain_search { operations_toward }
 import ./volume { Operation }
 
 fn volume_after(on: Volume, operation: Operation) -> Volume? {

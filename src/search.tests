@@ -1,4 +1,5 @@
 import random
+import ./plain_search
 import ./samples { made_by }
 import ./scramble { scramble }
 
@@ -41,7 +42,18 @@ test "it never misses an answer" (seed: u64, setup_size: u8) {
   }
 }
 
-// The plain search tries every call that can be spelled with these names and letters.
+test "it gives the plain search's answer, after stray calls too" (seed: u64, setup_size: u8) {
+  var rng = random.new(seed), current = Volume.new()
+  _ = scramble(edit current, setup_size % 32, edit rng)
+  var goal = copy current
+  _ = scramble(edit goal, 4, edit rng)
+  for _ in 0..3 {
+    expect shortest(current, goal, 5) == plain_search.shortest(current, goal, 5)
+    _ = scramble(edit current, 1, edit rng)
+  }
+}
+
+// The breadth-first search tries every call that can be spelled with these names and letters.
 fn every_call(names: Str, letters: Str, max_depth: Int) -> List<Call> {
   var paths: List<Text> = [""], lines = List<Text>()
   for _ in 0..max_depth {
