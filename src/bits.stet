@@ -4,6 +4,19 @@ pub type Item = Int where 0 <= it < 64
 
 pub inline fn has(set: u64, item: Item) -> Bool { (set >> item) & 1 == 1 }
 
+pub inline fn set_of(passes: fn(Int) -> Bool) -> u8 {
+  var set: u8 = 0
+  for item in 0..8 { set |= u8(passes(item)) << item }
+  set
+}
+
+// Returns the item that has this many below it.
+pub fn item_at(set: u64, index: Size) -> Item {
+  var rest = set
+  for _ in 0..index { rest &= rest - 1 }
+  rest.trailing_zeros()
+}
+
 // Tests the items from the lowest up, and stops at the first that passes.
 pub inline fn any_item(set: u64, passes: fn(Item) -> Bool) -> Bool {
   var rest = set
@@ -26,4 +39,5 @@ test "a set's items are visited in order" (set: u64) {
   var visited = List<Int>()
   each_item(set, item => visited.push(item))
   expect visited == List.filled_by(64, item => item).filter(item => has(set, item))
+  for index, item in visited { expect item_at(set, index) == item }
 }

@@ -65,8 +65,29 @@ pub fn operations_toward(position: Volume, goal: Volume) -> List<Operation> {
     new_entries.push(NewEntry { directory, name: best_name(position, goal, entry) })
   }
 
-  position.list_operations(new_entries, best_letter(position, goal), edit operations)
+  list_operations(position, new_entries, best_letter(position, goal), edit operations)
   operations
+}
+
+// Lists the operations that may be legal, given the new entries to use and the letter to append.
+pub fn list_operations(
+  on: Volume,
+  new_entries: [NewEntry],
+  letter: Letter,
+  edit operations: List<Operation>,
+) {
+  for new in new_entries { operations.extend([:create(new), :mkdir(new)]) }
+  for file in 0..inode_count {
+    if not on.is_file(file) { continue }
+    operations.push(:append(file, letter))
+    if on.block(file) != 0 { operations.push(:truncate(file)) }
+    for new in new_entries { operations.push(:link(file, new)) }
+  }
+
+  on.each_entry(entry => {
+    operations.push(on.removal_of(entry))
+    for new in new_entries { operations.push(:rename(entry, new)) }
+  })
 }
 
 // An entry that stays needs the name that the goal has in its slot, and that name is as good as any

@@ -1,7 +1,7 @@
 // Makes puzzles. The same seed and number of calls always give the same one.
 import random
 import ./calls { Call }
-import ./scramble { scramble }
+import ./scramble { scramble, step }
 import ./search
 import ./volume { Volume }
 
@@ -24,9 +24,7 @@ pub fn Puzzle.of(before: Volume, hidden: [Call]) -> Puzzle? {
   claim if result is some(puzzle) { puzzle.before == before and puzzle.hidden == hidden }
 
   after = calls.run_all(before, hidden) catch _ { return none }
-  if hidden.is_empty() or search.shortest(before, after, hidden.size - 1) is not none {
-    return none
-  }
+  if hidden.is_empty() or search.can_reach(before, after, hidden.size - 1) { return none }
 
   Puzzle { before, hidden, after }
 }
@@ -38,7 +36,7 @@ pub fn Puzzle.generate(seed: Int, call_count: CallCount) -> Puzzle {
   loop {
     // This is enough to give the volume some structure, while it still fits on a screen.
     var before = Volume.new()
-    _ = scramble(edit before, rng.between(5, 10), edit rng)
+    for _ in 0..rng.between(5, 10) { _ = step(edit before, edit rng) }
 
     var scratch = copy before
     hidden = scramble(edit scratch, call_count, edit rng)

@@ -23,6 +23,10 @@ pub fn shortest(from: Volume, goal: Volume, limit: Size) -> List<Call>? {
   found
 }
 
+pub fn can_reach(from: Volume, goal: Volume, limit: Size) -> Bool {
+  shortest_moves(from, goal, limit) is not none
+}
+
 simd fn shortest_moves(from: Volume, to: Volume, limit: Size) -> List<Move>? {
   (start, goal) = position.compare(from, to)
   var search = Search {}

@@ -1,5 +1,6 @@
 // The file system's raw structures, and the operations that change them. An operation names inodes
 // and entries directly, as a kernel's do once it has looked up a path.
+import ./bits
 import ./layout {
   Address, Block, BlockIndex, Image, Inode, Letter, Name, bit_of, block_at, block_bitmap, block_of,
   blocks_per_file, directory_kind, dot, dot_dot, entry_at, file_kind, first_data_block,
@@ -48,6 +49,9 @@ pub fn Volume.kind(self, inode: Inode) -> u8 { @bytes[kind_at(inode)] }
 pub fn Volume.is_file(self, inode: Inode) -> Bool { @kind(inode) == file_kind }
 pub fn Volume.is_directory(self, inode: Inode) -> Bool { @kind(inode) == directory_kind }
 
+// Returns a set of bits, with inode 0 in the lowest.
+pub fn Volume.inodes_of_kind(self, kind: u8) -> u8 { bits.set_of(inode => @kind(inode) == kind) }
+
 // Returns 0 if the inode has no such block. A directory has exactly one.
 pub fn Volume.block(self, inode: Inode, index: BlockIndex = 0) -> Block {
   @bytes[pointer_at(inode, index)]
@@ -92,27 +96,6 @@ fn Volume.first_free_inode(self) -> Inode? {
 
 pub fn Volume.removal_of(self, entry: Address) -> Operation {
   if @is_file(@inode_in(entry)) { :unlink(entry) } else { :rmdir(entry) }
-}
-
-// Lists the operations that may be legal, given the new entries to use and the letter to append.
-pub fn Volume.list_operations(
-  self,
-  new_entries: [NewEntry],
-  letter: Letter,
-  edit operations: List<Operation>,
-) {
-  for new in new_entries { operations.extend([:create(new), :mkdir(new)]) }
-  for file in 0..inode_count {
-    if not @is_file(file) { continue }
-    operations.push(:append(file, letter))
-    if @block(file) != 0 { operations.push(:truncate(file)) }
-    for new in new_entries { operations.push(:link(file, new)) }
-  }
-
-  @each_entry(entry => {
-    operations.push(@removal_of(entry))
-    for new in new_entries { operations.push(:rename(entry, new)) }
-  })
 }
 
 // Each operation makes all of its checks before its first write.
