@@ -8,8 +8,14 @@ pub type Attempt {
   pub readonly puzzle: Puzzle,
   pub readonly made: List<Call>,
   pub readonly current: Volume,
+
+  // What the search has said about positions on the way here, with the earliest first.
+  routes: List<Route> = [],
 }
   claim calls.replay(@puzzle.before, @made) == @current
+
+// The shortest way to finish after the first `start` calls, or none if it's out of reach.
+type Route { start: Size, rest: List<Call>? }
 
 pub fn Attempt.new(take puzzle: Puzzle) -> Attempt {
   claim result.puzzle == old puzzle and result.made.is_empty()
@@ -38,6 +44,7 @@ pub fn Attempt.undo(edit self) -> Call? {
   claim @puzzle == old @puzzle
 
   last = try @made.pop()
+  while @routes.last() is some(route) and route.start > @made.size { _ = @routes.pop() }
   @current = calls.run_all(@puzzle.before, @made) catch _ { panic("these calls were legal") }
   last
 }
@@ -50,20 +57,36 @@ pub fn Attempt.is_solved(self) -> Bool {
   @current.bytes == @puzzle.after.bytes
 }
 
-pub type Hint = finish_with(List<Call>) | take_back(Call)
+pub type Hint = finish_with([Call]) | take_back(Call)
+
+// Gets ready to give a hint, by searching unless an earlier search has the answer.
+pub fn Attempt.find_route(edit self) {
+  if @is_on_route() { return }
+  rest = search.shortest(@current, @puzzle.after, max_calls)
+  @routes.push(Route { start: @made.size, rest })
+}
 
 // Returns the shortest way to finish from here. If that's beyond the search's reach, it says to
 // step back toward the start, which never is.
 pub fn Attempt.hint(self) -> Hint {
-  claim match result {
+  require @is_on_route()
+  tested claim match result {
     :finish_with(more) => calls.replay(@puzzle.before, @made + more) == @puzzle.after
     :take_back(call) => @made.last() == call
   }
 
-  if search.shortest(@current, @puzzle.after, max_calls) is some(more) {
-    proof calls.replay_joined(@puzzle.before, @made, more)
-    return :finish_with(more)
-  }
-
+  route = @routes[@routes.size - 1]
+  if route.rest is some(rest) { return :finish_with(rest[@made.size - route.start..]) }
   :take_back(@made.last() else panic("the start is never more than max_calls from the end"))
+}
+
+// The search finds the first of the shortest answers, so from anywhere along one it would only find
+// the rest of that one again.
+pub fn Attempt.is_on_route(self) -> Bool {
+  route = @routes.last() else return false
+  since = @made[route.start..]
+  match route.rest {
+    some(rest) => since.size <= rest.size and since == rest[..since.size]
+    none => since.is_empty()
+  }
 }

@@ -37,16 +37,20 @@ test "undo takes back one call at a time" {
 }
 
 test "a hint goes on from the student's own calls" {
-  expect attempt_with("mkdir /q").hint() == :finish_with(calls.parse_all("create /b; rmdir /q"))
-  expect attempt_with("append /a X; mkdir /q; create /b; rmdir /q").hint()
-    == :finish_with(calls.parse_all("truncate /a"))
+  var attempt = attempt_with("mkdir /q")
+  attempt.find_route()
+  expect attempt.hint() == :finish_with(calls.parse_all("create /b; rmdir /q"))
+  attempt = attempt_with("append /a X; mkdir /q; create /b; rmdir /q")
+  attempt.find_route()
+  expect attempt.hint() == :finish_with(calls.parse_all("truncate /a"))
 }
 
 test "a hint steps back from a position that's too far from the end" {
-  attempt = attempt_with(
+  var attempt = attempt_with(
     "mkdir /c; create /d; link /a /e; link /a /f; link /a /c/g; link /a /c/h; link /a /c/i; append /a X"
   )
 
+  attempt.find_route()
   expect attempt.hint() == :take_back(:append(['a'], 'X'))
 }
 
@@ -62,15 +66,36 @@ test "following the hints from anywhere solves the puzzle" (
   // Once a hint has given a number of calls, each later one has to give one fewer.
   var calls_left: Int? = none
   while not attempt.is_solved() {
+    attempt.find_route()
     match attempt.hint() {
       :take_back(call) => expect calls_left is none and attempt.undo() == call
       :finish_with(more) => {
         expect more.size == (calls_left else more.size)
-        attempt.make(more[..1])
         calls_left = more.size - 1
+        attempt.make(copy more[..1])
       }
     }
   }
 
   expect (calls_left else 0) == 0
+}
+
+test "earlier hints don't change what a hint says" (seed: u32, call_count: CallCount) {
+  var attempt = Attempt.new(Puzzle.generate(seed, call_count)), rng = random.new(seed)
+  for _ in 0..20 {
+    var fresh = Attempt.new(attempt.puzzle), scratch = copy attempt.current
+    fresh.make(attempt.made)
+    fresh.find_route()
+    hint = fresh.hint()
+    if rng.chance(0.7) {
+      attempt.find_route()
+      expect attempt.hint() == hint
+    }
+
+    match (rng.below(3), hint) {
+      (0, _) => attempt.make(scramble(edit scratch, 1, edit rng))
+      (1, :finish_with(more)) => attempt.make(more.first_items(rng.between(1, 2)))
+      else => _ = attempt.undo()
+    }
+  }
 }

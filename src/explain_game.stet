@@ -72,7 +72,8 @@ pub ExplainGame is Game {
     "{mismatch.describe(actual, expected, at)}\n{cause}"
   }
 
-  fn nudge(self) -> Text {
+  fn nudge(edit self) -> Text {
+    @attempt.find_route()
     match @attempt.hint() {
       :finish_with(more) =>
         "{@distance(more)}\nThe next can be {more[0].verb().name}. Ask again to see it in full."
@@ -80,7 +81,8 @@ pub ExplainGame is Game {
     }
   }
 
-  fn next_step(self) -> Text {
+  fn next_step(edit self) -> Text {
+    @attempt.find_route()
     match @attempt.hint() {
       :finish_with(more) => "Try: {more[0].text()}"
       :take_back(call) => step_back(call)

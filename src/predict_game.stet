@@ -61,12 +61,12 @@ pub PredictGame is Game {
     "{mismatch.describe(guess, @goal(), at)}\n{cause}"
   }
 
-  fn nudge(self) -> Text {
+  fn nudge(edit self) -> Text {
     blocks = mismatch.wrong_blocks(@prediction.bytes, @goal())
     "{blocks}\nLook at the row at {@next_write().at.hex(2)}. Ask again to see its bytes."
   }
 
-  fn next_step(self) -> Text { "Try: {@next_write().text()}" }
+  fn next_step(edit self) -> Text { "Try: {@next_write().text()}" }
 }
 
 fn PredictGame.goal(self) -> Image { @prediction.puzzle.after.bytes }

@@ -24,8 +24,8 @@ pub trait Game {
 
   // These are only asked for while it isn't.
   first_mistake(self) -> Text
-  nudge(self) -> Text
-  next_step(self) -> Text
+  nudge(edit self) -> Text
+  next_step(edit self) -> Text
 }
 
 table Command | purpose: Str {
