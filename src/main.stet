@@ -2,9 +2,10 @@
 // whichcall rules
 //
 // Sets a puzzle, and reads the student's answer from standard input. It exits with 0 if the puzzle
-// was solved, with 1 if it wasn't, and with 2 if the options or the input couldn't be read.
+// was solved, with 1 if it wasn't, and with 2 for bad options, unreadable input or lost output.
 import cli
 import io
+import ./console
 import ./explain_game { ExplainGame }
 import ./predict_game { PredictGame }
 import ./puzzle { CallCount, Puzzle }
@@ -53,17 +54,17 @@ fn announce_puzzle(options: Options) -> Puzzle {
 // Returns whether the student solved the puzzle.
 fn play<G: Game>(take game: G) -> Bool {
   Console.print(game.question())
-  var conversation = session.start(game), input = io.stdin()
-  is_typed = Terminal.is_terminal(:input)
-  while not conversation.is_over {
-    io.write_stdout(if is_typed { "\n> " } else { "\n" })
-    reply = match input.read_line() {
-      some(line) => conversation.respond(line.utf8_lossy())
-      none => conversation.finish()
-    }
-
+  var conversation = session.start(game)
+  prompt = if Terminal.is_terminal(:input) { "\n> " } else { "\n" }
+  Stdout.write(prompt)
+  console.read_lines(line => {
+    reply = conversation.respond(line.utf8_lossy())
     if not reply.is_empty() { Console.print(reply) }
-  }
+    if not conversation.is_over { Stdout.write(prompt) }
+    not conversation.is_over
+  })
 
+  if not conversation.is_over { Console.print(conversation.finish()) }
+  console.flush()
   conversation.game.is_solved()
 }

@@ -48,3 +48,19 @@ test "bad options exit with 2" with scenarios {
   arguments = each("", "guess", "explain --calls 0", "explain --calls 9", "explain --seed x")
   with_tool(() => { expect run_command(arguments).exit_code == 2 })
 }
+
+test "a line is read whole, wherever a read ends" with scenarios {
+  padding = " ".repeat(each(1010..1016) + each(0, 2048))
+  with_tool(() => {
+    input = "\u{feff}{padding}rmdir /p\r\nappend /z U\nmkdir /b\ncreate /a\n"
+    result = run_command("explain --seed 3", input: input)
+    expect result.exit_code == 0 and result.stdout.ends_with("Right! That's just what happened.\n")
+  })
+}
+
+test "only the first line may start with a byte-order mark" with scenarios {
+  with_tool(() => {
+    result = run_command("explain --seed 3", input: "\n\u{feff}hint")
+    expect result.stdout.contains("Nothing changed: there's no call named")
+  })
+}

@@ -1,0 +1,20 @@
+#!/bin/sh
+# Gives the built program, $PROGRAM, input and output that misbehave.
+set -e
+
+exits_with() {
+  code=0
+  "$PROGRAM" explain --seed 3 2> errors || code=$?
+  [ "$code" = "$1" ]
+}
+
+echo hint > typed
+exits_with 2 < typed >&-
+grep -qF 'standard output' errors
+
+exits_with 2 < . > out
+grep -qF 'standard input' errors
+
+# It doesn't read its own replies.
+exits_with 1 < typed >> typed
+[ "$(grep -c 'Nothing changed' typed)" = 0 ]
