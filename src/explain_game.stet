@@ -6,6 +6,8 @@ import ./puzzle { Puzzle, max_calls }
 import ./session { Game }
 import ./view { Column }
 
+const list_of_calls = "The calls are {Verb.all.map(verb => verb.name).join(", ")}."
+
 pub type ExplainGame { attempt: Attempt }
 
 pub fn ExplainGame.new(take puzzle: Puzzle) -> ExplainGame {
@@ -13,15 +15,14 @@ pub fn ExplainGame.new(take puzzle: Puzzle) -> ExplainGame {
 }
 
 pub ExplainGame is Game {
-  fn question(self) -> Text {
+  fn ask(self, print: fn(Str)) {
     before = Column { title: "BEFORE", bytes: @attempt.puzzle.before.bytes }
-    """
-      {view.draw([before, @after_column()])}
-
-      Which calls did that? It takes {@minimum().with_noun("call")}, and any that give these bytes are right.
-      Write them like `mkdir /a; append /a/b X; rename /a /c`, or type `help`.
-      The calls are {Verb.all.map(verb => verb.name).join(", ")}.
-      """
+    view.draw_lines([before, @after_column()], print)
+    print(
+      "\nWhich calls did that? It takes {@minimum().with_noun("call")}, and any that give these bytes are right."
+    )
+    print("Write them like `mkdir /a; append /a/b X; rename /a /c`, or type `help`.")
+    print(list_of_calls)
   }
 
   fn enter(edit self, line: Str) -> Bool fails Rejected {

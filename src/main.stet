@@ -53,7 +53,7 @@ fn announce_puzzle(options: Options) -> Puzzle {
 
 // Returns whether the student solved the puzzle.
 fn play<G: Game>(take game: G) -> Bool {
-  Console.print(game.question())
+  game.ask(lines => Console.print(lines))
   var conversation = session.start(game)
   prompt = if Terminal.is_terminal(:input) { "\n> " } else { "\n" }
   Stdout.write(prompt)

@@ -14,17 +14,12 @@ pub fn PredictGame.new(take puzzle: Puzzle) -> PredictGame {
 }
 
 pub PredictGame is Game {
-  fn question(self) -> Text {
-    """
-      {view.draw([@before_column()])}
-
-      What do the blocks hold after this?
-
-        {calls.line_of(@prediction.puzzle.hidden)}
-
-      Write each change as an address and its new bytes in hex, like `2c 01 01; 48 'c' 03`.
-      Type `check` when you think you're done, or `help`.
-      """
+  fn ask(self, print: fn(Str)) {
+    view.draw_lines([@before_column()], print)
+    print("\nWhat do the blocks hold after this?\n")
+    print("  {calls.line_of(@prediction.puzzle.hidden)}\n")
+    print("Write each change as an address and its new bytes in hex, like `2c 01 01; 48 'c' 03`.")
+    print("Type `check` when you think you're done, or `help`.")
   }
 
   // Nothing tells how many writes a student needs, so only they can say when they're done.

@@ -4,8 +4,8 @@ import ./calls { Rejected }
 import ./rules
 
 pub trait Game {
-  // The puzzle and what to do about it.
-  question(self) -> Text
+  // Prints the puzzle and what to do about it, a line or a few at a time.
+  ask(self, print: fn(Str))
 
   // Adds a line to the student's answer, and returns whether that makes a whole answer.
   enter(edit self, line: Str) -> Bool fails Rejected
@@ -73,7 +73,12 @@ fn Session.obey(edit self, command: Command) -> Text {
     :hint => if replace(edit @was_nudged, true) { @game.next_step() } else { @game.nudge() }
     :check => @explain_mistake()
     :mine => @game.work_so_far()
-    :show => @game.question()
+    :show => {
+      var question = ""
+      @game.ask(lines => question.add("{lines}\n"))
+      _ = question.pop()
+      question
+    }
     :undo => {
       step = @game.undo() else return "There's nothing to take back."
       "Took back `{step}`. {@after_change(false)}"

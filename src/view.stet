@@ -5,27 +5,42 @@ import ./layout {
   dot_dot, file_kind, first_data_block, free_kind, inode_bitmap, inode_count, inode_size,
   inode_table, kind_at,
 }
+import ./writing { add_hex, add_hex_bytes, pad_to }
 
-pub data Column { title: Text, bytes: Image }
+pub data Column { title: Str, bytes: Image }
 
 const label_width = 14
 const hex_width = 13
 const column_width = 33
 
-// Only zeros are left out. A star marks each row where the columns differ.
 pub fn draw(columns: [Column]) -> Text {
-  var lines: List<Text> = [line("", columns.map(column => column.title))]
+  var drawing = ""
+  draw_lines(columns, line => drawing.add("{line}\n"))
+  _ = drawing.pop()
+  drawing
+}
+
+// Only zeros are left out. A star marks each row where the columns differ.
+pub fn draw_lines(columns: [Column], print: fn(Str)) {
+  var line = ""
+  line.reserve(label_width + columns.size * column_width)
+  add_titles(edit line, columns)
+  print(line)
+
   var last_block = block_count - 1
   while used_size(columns, last_block) == 0 { last_block -= 1 }
   for block in 0..=last_block {
-    lines.push(line("block {block.hex(1)}", columns.map(column => role(column.bytes, block))))
+    line.clear()
+    add_heading(edit line, columns, block)
+    print(line)
+
     start = block_at(block)
     for row in start..start + used_size(columns, block) by row_size(start) {
-      lines.push(draw_row(columns, row))
+      line.clear()
+      add_row(edit line, columns, row)
+      print(line)
     }
   }
-
-  lines.join("\n")
 }
 
 // Returns how much of a block to draw.
@@ -51,55 +66,82 @@ pub fn row_size(address: Address) -> Int {
   if block_of(address) < first_data_block { inode_size } else { layout.entry_size }
 }
 
-fn draw_row(columns: [Column], row: Address) -> Text {
-  cells = columns.map(column => {
-    bytes = column.bytes[row..row + row_size(row)]
-    hex(bytes).pad_end(hex_width) + meaning(bytes)
+fn add_titles(edit line: Text, columns: [Column]) {
+  add_cells(edit line, columns, (edit out, column) => out.add(column.title))
+}
+
+fn add_heading(edit line: Text, columns: [Column], block: Block) {
+  line.add("block ")
+  add_hex(edit line, u8(block))
+  add_cells(edit line, columns, (edit out, column) => add_role(edit out, column.bytes, block))
+}
+
+fn add_row(edit line: Text, columns: [Column], row: Address) {
+  end = row + row_size(row)
+  is_same = columns.all(column => column.bytes[row..end] == columns[0].bytes[row..end])
+  line.add(if is_same { "  " } else { "* " })
+  add_hex_bytes(edit line, [u8(row)])
+  add_label(edit line, row)
+  add_cells(edit line, columns, (edit out, column) => {
+    start = out.size
+    add_hex_bytes(edit out, column.bytes[row..end])
+    pad_to(edit out, start + hex_width)
+    add_meaning(edit out, column.bytes[row..end])
   })
-
-  mark = if cells.all(cell => cell == cells[0]) { " " } else { "*" }
-  line("{mark} {row.hex(2)} {label(row)}", cells)
 }
 
-fn line(label: Str, cells: [Text]) -> Text {
-  padded = cells.map(cell => "{cell} ".pad_end(column_width)).join("")
-  copy (label.pad_end(label_width) + padded).trim_end()
+// Finishes a line that has its label. A cell that's too wide pushes the rest along.
+inline fn add_cells(edit line: Text, columns: [Column], add_cell: fn(edit Text, Column)) {
+  var start = label_width
+  for column in columns {
+    pad_to(edit line, start)
+    add_cell(edit line, column)
+    start = max(start + column_width, line.size + 1)
+  }
 }
 
-pub fn hex(bytes: [u8]) -> Text { bytes.map(byte => Int(byte).hex(2)).join(" ") }
-
-fn label(row: Address) -> Text {
-  if row == inode_bitmap or row == block_bitmap { return "0 to 7" }
-  if row == block_bitmap + 1 { return "8 to f" }
-  if layout.inode_at(row) is some(inode) { "inode {inode}" } else { "" }
+pub fn hex(bytes: [u8]) -> Text {
+  var text = ""
+  add_hex_bytes(edit text, bytes)
+  text
 }
 
-fn role(bytes: Image, block: Block) -> Text {
-  if block == block_of(inode_bitmap) { return "inode bitmap" }
-  if block == block_of(block_bitmap) { return "block bitmap" }
-  if block < first_data_block { return "inodes" }
-  inode = layout.owner(bytes, block) else return "no owner"
-  noun = if bytes[kind_at(inode)] == directory_kind { "directory" } else { "file" }
-  "{noun}, inode {inode}"
+fn add_label(edit line: Text, row: Address) {
+  if row == inode_bitmap or row == block_bitmap { line.add(" 0 to 7") }
+  if row == block_bitmap + 1 { line.add(" 8 to f") }
+  if layout.inode_at(row) is some(inode) { line.add(" inode {inode}") }
 }
 
-fn meaning(bytes: [u8]) -> Text {
+fn add_role(edit line: Text, bytes: Image, block: Block) {
+  if block == block_of(inode_bitmap) { return line.add("inode bitmap") }
+  if block == block_of(block_bitmap) { return line.add("block bitmap") }
+  if block < first_data_block { return line.add("inodes") }
+  inode = layout.owner(bytes, block) else return line.add("no owner")
+  line.add(if bytes[kind_at(inode)] == directory_kind { "directory" } else { "file" })
+  line.add(", inode {inode}")
+}
+
+fn add_meaning(edit line: Text, bytes: [u8]) {
   match bytes {
-    [bits] => Int(bits).to_radix(2, 8)
-    [0, 0] | [0, 0, 0, 0] => "-"
-    [letter, 0] if letter is 'A'..='Z' => "data {Char(letter)}"
-    [name, inode] => "{name_text(name)} -> inode {inode}"
-    [kind, links, ..] => {
-      blocks = bytes[2..].filter(block => block != 0).map(block => Int(block).hex(1))
-      "{kind_text(kind)} links={links} [{blocks.join(" ")}]"
+    [bits] => for item in 0..8 { line.push('0' + u8(bits & layout.bit_of(item) != 0)) }
+    [0, 0] | [0, 0, 0, 0] => line.push('-')
+    [letter, 0] if letter is 'A'..='Z' => line.add("data {Char(letter)}")
+    [name, inode] => line.add("{name_text(name)} -> inode {inode}")
+    [kind, links, first, second] => {
+      line.add("{kind_text(kind)} links={links} [")
+      if first != 0 { add_hex(edit line, first) }
+      if first != 0 and second != 0 { line.push(' ') }
+      if second != 0 { add_hex(edit line, second) }
+      line.push(']')
     }
     else => panic("a row has one, two or four bytes")
   }
 }
 
-pub fn name_text(name: u8) -> Text {
+pub fn name_text(name: u8) -> Str {
+  if name is 'a'..='z' { return "abcdefghijklmnopqrstuvwxyz"[name - 'a'..=name - 'a'] }
   if name == dot_dot { return ".." }
-  if name == layout.dot or name is 'a'..='z' { "{Char(name)}" } else { "?" }
+  if name == layout.dot { "." } else { "?" }
 }
 
 pub fn kind_text(kind: u8) -> Str {

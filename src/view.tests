@@ -1,4 +1,5 @@
 import random
+import ./plain_view
 import ./samples { made_by }
 
 test "two volumes are drawn side by side" {
@@ -57,4 +58,15 @@ test "every byte can be read from the drawing" (seed: u64, written: u8) {
   var rng = random.new(seed), bytes: Image = [0; 256]
   for _ in 0..written { bytes[rng.below(256)] = u8(rng.below(256)) }
   expect read_back(draw([Column { title: "", bytes }])) == bytes
+}
+
+test "any bytes are drawn as the plain way draws them" (seed: u64, written: u8) {
+  sound = made_by("create /a; append /a X; append /a Y; mkdir /b").bytes
+  var rng = random.new(seed), bytes = copy sound
+  for _ in 0..written {
+    bytes[rng.below(256)] = u8(rng.below(if rng.chance(0.5) { 3 } else { 256 }))
+  }
+
+  columns = [Column { title: "YOURS", bytes }, Column { title: "AFTER", bytes: sound }]
+  expect draw(columns) == plain_view.draw(columns)
 }
