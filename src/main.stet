@@ -30,7 +30,7 @@ Options is cli.Cli { seed as "-s --seed N", calls as "-n --calls N" }
 const random_seeds = 1_000_000
 
 fn main() -> u8 {
-  command = cli.read<Command>("whichcall") catch e { return cli.report(e) }
+  command = read_command() catch e { return cli.report(e) }
   is_solved = match command {
     :explain(options) => play(ExplainGame.new(announce_puzzle(options)))
     :predict(options) => play(PredictGame.new(announce_puzzle(options)))
@@ -43,6 +43,32 @@ fn main() -> u8 {
   }
 
   if is_solved { 0 } else { 1 }
+}
+
+// Setting up cli's parser takes about a tenth of a whole session, so the usual forms go without it.
+fn read_command() -> Command {
+  arguments = Env.args()
+  usual_command(arguments.map(argument => argument[..])) else cli.read<Command>("whichcall")
+}
+
+// Reads a command such as `explain --seed 7 --calls 5`, and returns none for anything unusual.
+fn usual_command(words: [Str]) -> Command? {
+  if words.size % 2 == 0 { return none }
+  var options = Options { seed: none }
+  for at in 1..words.size by 2 {
+    number = try Int.of(try words[at + 1].to_u64())
+    match words[at] {
+      "-s" | "--seed" => options.seed = number
+      "-n" | "--calls" => options.calls = try CallCount.of(number)
+      else => return none
+    }
+  }
+
+  match words[0] {
+    "explain" => :explain(options)
+    "predict" => :predict(options)
+    else => none
+  }
 }
 
 fn announce_puzzle(options: Options) -> Puzzle {

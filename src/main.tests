@@ -64,3 +64,16 @@ test "only the first line may start with a byte-order mark" with scenarios {
     expect result.stdout.contains("Nothing changed: there's no call named")
   })
 }
+
+test "a usual command is read as cli would read it" {
+  expect usual_command(["explain", "--seed", "7", "-n", "5"])
+    == :explain(Options { seed: 7, calls: 5 })
+
+  first = each("", "-s 0", "--seed 007", "--seed 9223372036854775808", "--calls 8", "-n 9", "-s -1")
+  second = each("", "--seed 2", "-n 1", "--calls 0", "--calls", "--other 1", "-- 1")
+  line = "{each("explain", "predict", "rules")} {first} {second}"
+  words = line.words().list()
+  if usual_command(words) is some(command) {
+    expect command == cli.parse<Command>("whichcall", words)
+  }
+}
