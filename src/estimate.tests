@@ -23,9 +23,15 @@ test "it counts each call that leaves its own trace" {
 test "it counts the calls that filled a gap" {
   expect needed_for("", "create /t; create /a; unlink /t") == 3
   expect needed_for("create /a", "create /t; rename /t /b") == 2
+  expect needed_for("create /a; create /b", "append /a X; append /b Y; truncate /a") == 3
+}
 
-  // The truncate isn't counted, since another call might have freed the block.
-  expect needed_for("create /a; create /b", "append /a X; append /b Y; truncate /a") == 2
+test "it counts a detour for names that are in their own way, or each other's" {
+  expect needed_for("create /a", "rename /a /t; rename /t /b") == 2
+  expect needed_for("create /a; create /b", "rename /a /t; rename /b /a; rename /t /b") == 3
+
+  // Making the file again also empties it.
+  expect needed_for("create /a; append /a X", "unlink /a; create /b") == 2
 }
 
 test "one directory can fill a gap in the inodes, the blocks and the slots" {

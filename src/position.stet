@@ -105,9 +105,18 @@ pub fn places_in(directory: Inode) -> Places { (name_places & 0xff) << (slot_cou
 
 pub data Goal {
   shape: Shape,
+  names: [Places; inode_count] = [0; inode_count],  // These are the shape's names for each inode.
 
   // For each entry at the start, the other slot of its directory that needs its name, as a bit.
-  waiting_for: [u8; inode_count * slot_count],
+  waiting_for: [u8; inode_count * slot_count] = [0; inode_count * slot_count],
+}
+
+inline fn Goal.places_for(self, inode: Inode, is_tight: Bool) -> Places {
+  if is_tight { @names[inode] } else { name_places }
+}
+
+inline fn Goal.waiter_for(self, place: Place) -> Places {
+  u64(@waiting_for[place]) << (slot_count * directory_of(place))
 }
 
 pub type Position {
@@ -131,7 +140,8 @@ pub type Position {
 
 pub fn compare(from: Volume, to: Volume) -> (Position, Goal) {
   var position = Position { shape: Shape.of(from) }
-  var goal = Goal { shape: Shape.of(to), waiting_for: [0; inode_count * slot_count] }
+  var goal = Goal { shape: Shape.of(to) }
+  for inode in 0..inode_count { goal.names[inode] = goal.shape.names_of(inode) }
   each_item(position.shape.inodes(), inode => position.compare_inode(from, to, goal, inode))
   from.each_entry(entry => {
     place = place_of(from, entry)
@@ -158,7 +168,7 @@ fn Position.compare_inode(edit self, from: Volume, to: Volume, goal: Goal, inode
   }
 
   @kept_inodes |= u8(1) << inode
-  @extra_links += u8(max(links - goal.shape.names_of(inode).count_ones(), 0))
+  @extra_links += u8(max(links - goal.names[inode].count_ones(), 0))
   for index in 0..blocks_per_file {
     block = from.block(inode, index)
     at = block_at(block)
@@ -169,6 +179,13 @@ fn Position.compare_inode(edit self, from: Volume, to: Volume, goal: Goal, inode
   }
 
   @kept_blocks |= @shape.blocks_of(inode)
+}
+
+// Returns the places that can't get their right names while these entries stay.
+pub inline fn Position.blocked_by(self, goal: Goal, entries: Places) -> Places {
+  var blocked = entries
+  each_item(entries, place => { blocked |= @waiting & goal.waiter_for(place) })
+  blocked
 }
 
 // An operation, without the name or the letter that it writes.
@@ -182,8 +199,14 @@ pub type Move =
   | rename(Place, to: Place)
 
 // Offers each legal move, with where it leads, until one is accepted. The order decides which of
-// several shortest answers a hint comes from.
-pub inline fn Position.any_move(self, goal: Goal, accept: fn(Move, Position) -> Bool) -> Bool {
+// several shortest answers a hint comes from. If `is_tight`, there's no call to spare, so links and
+// renames only go where the goal has their inode.
+pub inline fn Position.any_move(
+  self,
+  goal: Goal,
+  is_tight: Bool,
+  accept: fn(Move, Position) -> Bool,
+) -> Bool {
   next_places = @shape.next_places()
   has_free_block = ~@shape.blocks != 0
   if ~@shape.inodes() != 0 and any_item(next_places, to => {
@@ -197,7 +220,10 @@ pub inline fn Position.any_move(self, goal: Goal, accept: fn(Move, Position) -> 
     pointers = @shape.pointers_of(file)
     (has_free_block and pointers >> 4 == 0 and accept(:append(file), @after_append(goal, file)))
       or (pointers != 0 and accept(:truncate(file), @after_truncate(file)))
-      or any_item(next_places, to => accept(:link(file, to), @after_link(goal, file, to)))
+      or any_item(
+        next_places & goal.places_for(file, is_tight),
+        to => accept(:link(file, to), @after_link(goal, file, to)),
+      )
   }) {
     return true
   }
@@ -206,7 +232,7 @@ pub inline fn Position.any_move(self, goal: Goal, accept: fn(Move, Position) -> 
     inode = @shape.inode_in(from)
     is_empty = @shape.names() & places_in(inode) == 0
     if is_empty and accept(:remove(from), @after_remove(goal, from, inode)) { return true }
-    any_item(next_places, to => {
+    any_item(next_places & goal.places_for(inode, is_tight), to => {
       is_inside = if is_empty {
         directory_of(to) == inode
       } else {
@@ -298,17 +324,17 @@ inline fn Position.after_rename(
 }
 
 inline fn Position.links_wanted(self, goal: Goal, inode: Inode) -> Int {
-  if has(@kept_inodes, inode) { goal.shape.names_of(inode).count_ones() } else { 0 }
+  if has(@kept_inodes, inode) { goal.names[inode].count_ones() } else { 0 }
 }
 
 inline fn Position.add_name(edit self, goal: Goal, place: Place, inode: Inode) {
   @shape.toggle_name(place, inode)
   can_stay = has(@kept_inodes, inode) & has(@kept_inodes, directory_of(place))
-  @kept_names |= u64(can_stay) << place & goal.shape.names_of(inode) & ~@waiting
+  @kept_names |= u64(can_stay) << place & goal.names[inode] & ~@waiting
 }
 
 inline fn Position.remove_name(edit self, goal: Goal, place: Place, inode: Inode) {
   @shape.toggle_name(place, inode)
   @kept_names &= ~(u64(1) << place)
-  @waiting &= ~(u64(goal.waiting_for[place]) << (slot_count * directory_of(place)))
+  @waiting &= ~goal.waiter_for(place)
 }

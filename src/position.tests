@@ -24,7 +24,7 @@ test "the moves are the legal operations, in order, and lead to the same volumes
   var position = start
   for _ in 0..10 {
     var offered = List<(Operation, Position)>()
-    expect not position.any_move(goal, (move, next) => {
+    expect not position.any_move(goal, false, (move, next) => {
       offered.push((operation_for(move, current, end), next))
       false
     })

@@ -30,7 +30,7 @@ pub fn can_reach(from: Volume, goal: Volume, limit: Size) -> Bool {
 simd fn shortest_moves(from: Volume, to: Volume, limit: Size) -> List<Move>? {
   (start, goal) = position.compare(from, to)
   var search = Search {}
-  for allowance in calls_needed(start, goal)..=limit {
+  for allowance in direct_calls(start, goal)..=limit {
     if search.can_finish(start, goal, allowance) {
       search.trail.reverse()
       return search.trail
@@ -44,29 +44,42 @@ type Search {
   // The moves of the answer, once one is found, with the last move first.
   trail: List<Move> = [],
 
-  // For each position that has been searched, the largest allowance that wasn't enough. Calls
-  // often commute, so most positions are reached many times.
+  // For positions that were hard to rule out, the largest allowance that wasn't enough. Calls often
+  // commute, so most positions are reached many times.
   too_few: Map<Position, Int> = Map(),
+  visits: Int = 0,
 }
 
-// The allowance has to cover the position's estimate, so only the goal comes with none.
+// A position that's ruled out in fewer visits is cheaper to search again than to remember.
+const visits_worth_saving = 2
+
+// The allowance has to cover the position's direct calls, so only the goal comes with none.
 simd fn Search.can_finish(edit self, from: Position, goal: Goal, allowance: Int) -> Bool {
   if allowance == 0 { return true }
-  if allowance <= (@too_few.get(from) else 0) { return false }
+  if calls_needed(from, goal) > allowance { return false }
+  @visits += 1
+  if not @too_few.is_empty() and allowance <= (@too_few.get(from) else 0) { return false }
 
-  is_found = from.any_move(goal, (move, next) => {
-    if direct_calls(next, goal) >= allowance or calls_needed(next, goal) >= allowance {
-      return false
+  first_visit = @visits
+  is_tight = direct_calls(from, goal) == allowance
+  _ = from.any_move(goal, is_tight, (move, next) => {
+    if direct_calls(next, goal) >= allowance { return false }
+    if @can_finish(next, goal, allowance - 1) {
+      @trail.push(move)
+      return true
     }
 
-    if not @can_finish(next, goal, allowance - 1) { return false }
-    @trail.push(move)
-    true
+    is_tight and can_go_first(move)
   })
 
-  if not is_found { @too_few[from] = allowance }
+  is_found = not @trail.is_empty()
+  if not is_found and @visits - first_visit >= visits_worth_saving { @too_few[from] = allowance }
   is_found
 }
+
+// With no call to spare, these only take what's theirs at the goal. That's never in another call's
+// way, so if there's no answer that starts with one, there's none at all.
+fn can_go_first(move: Move) -> Bool { move is :create(_) | :mkdir(_) | :append(_) }
 
 fn to_calls(from: Volume, moves: [Move], goal: Volume) -> List<Call> {
   var current = from, found = List<Call>()
