@@ -51,7 +51,16 @@ pub fn Call.text(self) -> Text {
 
 pub fn line_of(calls: [Call]) -> Text { calls.map(call => call.text()).join("; ") }
 
-fn path_text(path: [Name]) -> Text { "/" + path.map(name => "{Char(name)}").join("/") }
+fn path_text(path: [Name]) -> Text {
+  if path.is_empty() { return "/" }
+  var text = ""
+  for name in path {
+    text.push('/')
+    text.push(name)
+  }
+
+  text
+}
 
 // A line that can't be understood or carried out, with the reason in a student's words.
 pub data Rejected { reason: Text }
@@ -195,7 +204,12 @@ fn not_directory(path: [Name]) -> Rejected {
 
 // Reads calls that are separated by semicolons.
 pub fn parse_all(line: Str) -> List<Call> {
-  line.split(';').filter(part => not part.is_blank()).map(part => Call.parse(part))
+  var parsed = List<Call>()
+  for part in line.split(';') {
+    if not part.is_blank() { parsed.push(Call.parse(part)) }
+  }
+
+  parsed
 }
 
 // Returns a call that performs the operation on this volume.
@@ -212,7 +226,11 @@ pub fn Call.of(operation: Operation, on: Volume) -> Call {
   }
 }
 
-fn new_path(on: Volume, new: NewEntry) -> Names { inode_path(on, new.directory) + [new.name] }
+fn new_path(on: Volume, new: NewEntry) -> Names {
+  var path = inode_path(on, new.directory)
+  path.push(new.name)
+  path
+}
 
 fn entry_path(on: Volume, entry: Address) -> Names {
   new_path(on, NewEntry { directory: on.directory_of(entry), name: on.bytes[entry] })

@@ -1,4 +1,5 @@
 // Finds the first byte that a student has wrong, and explains it in the file system's terms.
+import ./bits
 import ./calls { Call }
 import ./layout {
   Address, Image, block_at, block_bitmap, block_count, block_of, block_size, directory_kind,
@@ -6,6 +7,7 @@ import ./layout {
 }
 import ./view
 import ./volume { Volume }
+import ./writing
 
 pub fn first_mismatch(actual: Image, expected: Image) -> Address? {
   claim (result is none) == (actual == expected)
@@ -23,15 +25,26 @@ pub fn first_mismatch(actual: Image, expected: Image) -> Address? {
 
 // Returns a sentence that lists the blocks with a mismatch, of which there has to be one.
 pub fn wrong_blocks(actual: Image, expected: Image) -> Text {
-  var blocks = List<Text>()
+  var wrong: u16 = 0
   for block in 0..block_count {
     (start, end) = (block_at(block), block_at(block) + block_size)
-    if actual[start..end] != expected[start..end] { blocks.push(block.hex(1)) }
+    wrong |= u16(actual[start..end] != expected[start..end]) << block
   }
 
-  last = blocks.pop() else panic("the volumes differ")
-  if blocks.is_empty() { return "Block {last} isn't right yet." }
-  "Blocks {blocks.join(", ")} and {last} aren't right yet."
+  count = wrong.count_ones()
+  if count == 0 { panic("the volumes differ") }
+  var sentence = writing.new_line(), left = count
+  sentence.add(if count == 1 { "Block " } else { "Blocks " })
+  bits.each_item(wrong, block => {
+    writing.add_hex(edit sentence, u8(block))
+    left -= 1
+    if left > 0 {
+      sentence.add(if left == 1 { " and " } else { ", " })
+    }
+  })
+
+  sentence.add(if count == 1 { " isn't right yet." } else { " aren't right yet." })
+  sentence
 }
 
 // Returns the position of the last of these legal calls that changed a byte.

@@ -9,6 +9,7 @@ import ./volume { NewEntry, Operation, Volume }
 // Makes this many random calls on the volume, and returns them.
 pub fn scramble(edit current: Volume, count: Size, edit rng: random.Rng) -> List<Call> {
   var made = List<Call>()
+  made.reserve(count)
   while made.size < count {
     before = current
     made.push(Call.of(step(edit current, edit rng), before))
@@ -18,7 +19,7 @@ pub fn scramble(edit current: Volume, count: Size, edit rng: random.Rng) -> List
 }
 
 // Makes one random operation on the volume, and returns it.
-pub simd fn step(edit current: Volume, edit rng: random.Rng) -> Operation {
+pub fn step(edit current: Volume, edit rng: random.Rng) -> Operation {
   loop {
     operation = propose(current, edit rng) else continue
     current.apply(operation) catch _ { continue }

@@ -27,7 +27,7 @@ pub fn can_reach(from: Volume, goal: Volume, limit: Size) -> Bool {
   shortest_moves(from, goal, limit) is not none
 }
 
-simd fn shortest_moves(from: Volume, to: Volume, limit: Size) -> List<Move>? {
+fn shortest_moves(from: Volume, to: Volume, limit: Size) -> List<Move>? {
   (start, goal) = position.compare(from, to)
   var search = Search {}
   for allowance in direct_calls(start, goal)..=limit {
@@ -83,6 +83,7 @@ fn can_go_first(move: Move) -> Bool { move is :create(_) | :mkdir(_) | :append(_
 
 fn to_calls(from: Volume, moves: [Move], goal: Volume) -> List<Call> {
   var current = from, found = List<Call>()
+  found.reserve(moves.size)
   for move in moves {
     operation = labels.operation_for(move, current, goal)
     found.push(Call.of(operation, current))

@@ -22,8 +22,7 @@ pub fn draw(columns: [Column]) -> Text {
 
 // Only zeros are left out. A star marks each row where the columns differ.
 pub fn draw_lines(columns: [Column], print: fn(Str)) {
-  var line = ""
-  line.reserve(label_width + columns.size * column_width)
+  var line = writing.new_line()
   add_titles(edit line, columns)
   print(line)
 

@@ -77,13 +77,11 @@ pub fn Volume.find_entry(self, directory: Inode, name: u8) -> Address? {
 
 // Visits every entry that's in use, apart from . and ..
 pub inline fn Volume.each_entry(self, visit: fn(Address)) {
-  for directory in 0..inode_count {
-    if not @is_directory(directory) { continue }
+  bits.each_item(@inodes_of_kind(directory_kind), directory => {
     block = @block(directory)
-    for slot in first_name_slot..slot_count {
-      if @bytes[entry_at(block, slot)] != 0 { visit(entry_at(block, slot)) }
-    }
-  }
+    used = bits.set_of(slot => slot >= first_name_slot and @bytes[entry_at(block, slot)] != 0)
+    bits.each_item(used, slot => visit(entry_at(block, slot)))
+  })
 }
 
 pub fn Volume.first_free_entry(self, directory: Inode) -> Address? { @find_entry(directory, 0) }

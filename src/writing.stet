@@ -1,5 +1,13 @@
 // Adds numbers and padding to the end of a text, without making a new text for each.
 
+// Returns an empty text with room for most lines. Each size that a text grows through takes a page
+// of the heap, and in so short a run a new page costs more than the writing does.
+pub fn new_line() -> Text {
+  var line = ""
+  line.reserve(128)
+  line
+}
+
 const hex_digits = "0123456789abcdef"
 
 // Adds one digit, or two if the byte needs them.
