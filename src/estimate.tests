@@ -1,5 +1,5 @@
 import random
-import ./samples { made_by }
+import ./samples { made_by, tangle }
 import ./scramble { scramble }
 import ./volume { Volume }
 
@@ -46,5 +46,16 @@ test "it never counts more calls than were made" (seed: u64, setup_size: u8) {
     _ = scramble(edit current, 1, edit rng)
     for made, earlier in history.reversed() { expect needed_between(earlier, current) <= made + 1 }
     history.push(current)
+  }
+}
+
+test "it never counts too many when names are in each other's way" (seed: u64) {
+  var rng = random.new(seed), current = Volume.new(), history = List<Volume>()
+  for _ in 0..60 {
+    history.push(current)
+    tangle(edit current, 1, edit rng)
+    for made, earlier in history.last_items(8).reversed() {
+      expect needed_between(earlier, current) <= made + 1
+    }
   }
 }

@@ -1,5 +1,6 @@
 import random
 import ./labels { operation_for }
+import ./samples { tangle }
 import ./scramble { scramble }
 import ./plain_search { operations_toward }
 import ./volume { Operation }
@@ -16,8 +17,10 @@ test "the moves are the legal operations, in order, and lead to the same volumes
 ) {
   var rng = random.new(seed), current = Volume.new()
   _ = scramble(edit current, setup_size % 64, edit rng)
+  tangle(edit current, 4, edit rng)
   var end = copy current
   _ = scramble(edit end, 6, edit rng)
+  tangle(edit end, 4, edit rng)
   _ = scramble(edit current, 3, edit rng)
 
   (start, goal) = compare(current, end)

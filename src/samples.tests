@@ -1,11 +1,30 @@
 // Volumes and puzzles for the other tests.
+import random
 import ./calls
+import ./layout { inode_count }
+import ./plain_search { list_operations }
 import ./puzzle { Puzzle }
-import ./volume { Volume }
+import ./volume { NewEntry, Operation, Volume }
 
 // Returns a new volume after calls such as "mkdir /a; create /a/b".
 pub fn made_by(line: Str) -> Volume { calls.run_all(Volume.new(), calls.parse_all(line)) }
 
 pub fn puzzle_of(setup: Str, hidden: Str) -> Puzzle {
   Puzzle.of(made_by(setup), calls.parse_all(hidden)) else panic("the hidden calls are the shortest")
+}
+
+// Makes random calls with so few names and letters that they often get in each other's way.
+pub fn tangle(edit current: Volume, count: Size, edit rng: random.Rng) {
+  var made = 0
+  while made < count {
+    name = u8(rng.between(if rng.chance(0.8) { 'x' } else { 't' }, 'z'))
+    new = NewEntry { directory: rng.below(inode_count), name }
+    if not current.is_directory(new.directory) { continue }
+
+    // Half of the calls add no name, or nearly all would be renames and links.
+    var operations = List<Operation>()
+    list_operations(current, [new][..rng.below(2)], u8(rng.between('X', 'Y')), edit operations)
+    current.apply(rng.choice(operations) else continue) catch _ { continue }
+    made += 1
+  }
 }

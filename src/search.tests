@@ -1,6 +1,6 @@
 import random
 import ./plain_search
-import ./samples { made_by }
+import ./samples { made_by, tangle }
 import ./scramble { scramble }
 
 fn answer_to(setup: Str, hidden: Str, limit: Size = 8) -> Text? {
@@ -51,6 +51,15 @@ test "it gives the plain search's answer, after stray calls too" (seed: u64, set
     expect shortest(current, goal, 5) == plain_search.shortest(current, goal, 5)
     _ = scramble(edit current, 1, edit rng)
   }
+}
+
+test "it gives the plain search's answer when names are in each other's way" (seed: u64) {
+  var rng = random.new(seed), before = Volume.new()
+  tangle(edit before, rng.below(30), edit rng)
+  var after = copy before
+  tangle(edit after, 5, edit rng)
+  expect shortest(before, after, 5) == plain_search.shortest(before, after, 5)
+  expect shortest(after, before, 5) == plain_search.shortest(after, before, 5)
 }
 
 // The breadth-first search tries every call that can be spelled with these names and letters.
