@@ -13,9 +13,16 @@ pub type Attempt {
   routes: List<Route> = [],
 }
   claim calls.replay(@puzzle.before, @made) == @current
+  claim every route in @routes { route.is_right(@puzzle, @made) }
 
 // The shortest way to finish after the first `start` calls, or none if it's out of reach.
 type Route { start: Size, rest: List<Call>? }
+
+spec fn Route.is_right(self, puzzle: Puzzle, made: [Call]) -> Bool {
+  if @start > made.size { return false }
+  rest = @rest else return true
+  calls.replay(puzzle.before, made[..@start] + rest) == puzzle.after
+}
 
 pub fn Attempt.new(take puzzle: Puzzle) -> Attempt {
   claim result.puzzle == old puzzle and result.made.is_empty()
@@ -44,7 +51,8 @@ pub fn Attempt.undo(edit self) -> Call? {
   claim @puzzle == old @puzzle
 
   last = try @made.pop()
-  while @routes.last() is some(route) and route.start > @made.size { _ = @routes.pop() }
+  count = @made.size
+  @routes.retain(route => route.start <= count)
   @current = calls.run_all(@puzzle.before, @made) catch _ { panic("these calls were legal") }
   last
 }
@@ -61,8 +69,14 @@ pub type Hint = finish_with([Call]) | take_back(Call)
 
 // Gets ready to give a hint, by searching unless an earlier search has the answer.
 pub fn Attempt.find_route(edit self) {
+  claim @is_on_route() and @made == old @made and @puzzle == old @puzzle
+
   if @is_on_route() { return }
   rest = search.shortest(@current, @puzzle.after, max_calls)
+  if rest is some(more) {
+    proof calls.replay_joined(@puzzle.before, @made, more)
+  }
+
   @routes.push(Route { start: @made.size, rest })
 }
 
@@ -70,7 +84,7 @@ pub fn Attempt.find_route(edit self) {
 // step back toward the start, which never is.
 pub fn Attempt.hint(self) -> Hint {
   require @is_on_route()
-  tested claim match result {
+  claim match result {
     :finish_with(more) => calls.replay(@puzzle.before, @made + more) == @puzzle.after
     :take_back(call) => @made.last() == call
   }

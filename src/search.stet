@@ -11,9 +11,7 @@ import ./volume { Volume }
 
 // Returns none if it takes more than `limit` calls.
 pub fn shortest(from: Volume, goal: Volume, limit: Size) -> List<Call>? {
-  tested claim if result is some(found) {
-    found.size <= limit and calls.replay(from, found) == goal
-  }
+  claim if result is some(found) { found.size <= limit and calls.replay(from, found) == goal }
 
   found = to_calls(from, try shortest_moves(from, goal, limit), goal)
   if found.size > limit or not calls.explains(from, found, goal) {
