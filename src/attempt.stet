@@ -15,6 +15,9 @@ pub type Attempt {
   claim calls.replay(@puzzle.before, @made) == @current
   claim every route in @routes { route.is_right(@puzzle, @made) }
 
+// An older route is only of use after that many undos, and can be found again.
+const routes_kept = 8
+
 // The shortest way to finish after the first `start` calls, or none if it's out of reach.
 type Route { start: Size, rest: List<Call>? }
 
@@ -77,6 +80,7 @@ pub fn Attempt.find_route(edit self) {
     proof calls.replay_joined(@puzzle.before, @made, more)
   }
 
+  if @routes.size == routes_kept { _ = @routes.remove(0) }
   @routes.push(Route { start: @made.size, rest })
 }
 

@@ -99,3 +99,16 @@ test "earlier hints don't change what a hint says" (seed: u32, call_count: CallC
     }
   }
 }
+
+test "a long answer keeps only its latest routes, and undo still gets the right hint" {
+  var attempt = attempt_with("mkdir /q")
+  for _ in 0..20 {
+    attempt.find_route()
+    attempt.make(calls.parse_all("append /a X; truncate /a"))
+  }
+
+  expect attempt.routes.size == routes_kept
+  for _ in 0..40 { _ = attempt.undo() }
+  attempt.find_route()
+  expect attempt.hint() == :finish_with(calls.parse_all("create /b; rmdir /q"))
+}
