@@ -35,16 +35,24 @@ legal calls that give the same bytes are right. Here's part of `explain --seed 3
 
 At the prompt you can also type `check`, `mine`, `show`, `undo`, `reset`, `answer`, `rules`, `help`
 or `quit`. An answer can be piped in too. The exit code is 0 if the puzzle was solved, 1 if it
-wasn't, and 2 for a bad option or unreadable input.
+wasn't, and 2 for a bad option, unreadable input or lost output.
 
     echo 'append /u N' | tmp/main explain --seed 3 --calls 1
     echo "10 fe; 27 06; 60 'N'" | tmp/main predict --seed 3 --calls 1
 
 ## How hints are found
-src/search.stet is an iterative deepening A* search over the volume's 256 bytes. src/estimate.stet
-guides it, by counting the calls that the remaining differences are sure to need. In 300,000 random
-positions the median search took 14 µs and the slowest 0.2 s. The slowest that a hunt for hard
-positions found took half a second.
+src/search.stet is an iterative deepening A* search. It works on src/position.stet, which describes
+a volume in a few words of bits, and src/estimate.stet guides it, by counting the calls that the
+remaining differences are sure to need. A student who follows the hints costs only one search, since
+its answer is remembered. In 23 million random positions a search took 3 µs on average, and the
+slowest 56 ms. There's no proved bound.
+
+bench/class.py times a class of students who make mistakes and ask for hints. A whole session takes
+about 0.3 ms, of which over half goes on starting any process at all. The script's own work adds
+about as much again.
+
+    bench/class.py record tmp/main tmp/class   # before a change
+    bench/class.py time tmp/main tmp/class     # after it: fails if any reply differs
 
 ## What's proved, and what isn't
 Proved, for code that returns and doesn't panic:
@@ -57,12 +65,14 @@ Proved, for code that returns and doesn't panic:
 - In a prediction, a hint's bytes are all right, and at least one of them is one that you had wrong.
 
 Checked on every call:
-- The calls that a hint is taken from are replayed from your position, and have to reach the
-  "after" bytes.
+- The calls that a search finds for a hint are replayed from your position, and have to reach the
+  "after" bytes. It's proved that a later hint which reuses them still leads there.
 
 Only tested:
 - That no shorter answer exists, which also makes each hint a step closer. The search is compared
   with a plain breadth-first one, and with random calls.
+- That the search, the making of random calls and the drawing give the same answers as their plain
+  versions, in src/plain_*.tests, and that a remembered hint is the one that a new search would give.
 - That following the hints solves the puzzle, from random positions and at a real terminal.
 - That the calls behave as the rules say, and leave a sound file system. They're compared with a
   plain model.

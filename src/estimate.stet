@@ -66,7 +66,7 @@ inline fn count_deadlocks(from: Position, goal: Goal) -> Int {
 }
 
 inline fn new_blocks(from: Position, goal: Goal) -> u16 {
-  goal.shape.blocks & ~from.kept_blocks & 0xfff0
+  goal.shape.blocks & ~from.kept_blocks & ~position.reserved_blocks
 }
 
 // Counts the items that aren't used, below the highest that's new.
@@ -74,6 +74,7 @@ inline fn count_gaps(used: u32, new: u32) -> Int {
   (~used & ((u32(1) << new.bit_width()) - 1)).count_ones()
 }
 
+// Counts the gaps in all directories at once, by spreading each missing name down its own byte.
 inline fn count_slot_gaps(from: Position, goal: Goal) -> Int {
   var below = goal.shape.names() & ~from.kept_names
   below |= below >> 1 & name_places
@@ -83,6 +84,7 @@ inline fn count_slot_gaps(from: Position, goal: Goal) -> Int {
   (below & ~used).count_ones()
 }
 
+// Gives each directory's bit a byte of its own, and then fills the bytes that aren't zero.
 inline fn places_in_all(directories: Inodes) -> Places {
   own_bits = (u64(directories) * 0x0101_0101_0101_0101) & 0x8040_2010_0804_0201
   ((own_bits + 0x7f7f_7f7f_7f7f_7f7f) >> 7 & 0x0101_0101_0101_0101) * 0xfc

@@ -21,6 +21,9 @@ pub type Blocks = u16
 // Every place but those of . and ..
 pub const name_places: Places = 0xfcfc_fcfc_fcfc_fcfc
 
+// The bitmaps and the inode table.
+pub const reserved_blocks: Blocks = (1 << layout.first_data_block) - 1
+
 // What's in use on a volume. Its link counts and its . and .. entries follow from this.
 pub data Shape {
   // Word n has bit n of the inode in each place. A free place has 0, as no name leads to the root.
@@ -28,7 +31,7 @@ pub data Shape {
 
   // Each inode has a byte, with its first block in the low half and its second in the high half.
   pointers: u64 = 0,
-  blocks: Blocks = (1 << layout.first_data_block) - 1,
+  blocks: Blocks = reserved_blocks,
   files: Inodes = 0,
   directories: Inodes = 0,
 }
@@ -54,6 +57,8 @@ pub fn Shape.names(self) -> Places { @inode_bits[0] | @inode_bits[1] | @inode_bi
 
 pub inline fn Shape.names_of(self, inode: Inode) -> Places {
   var names = @names()
+
+  // Each word is flipped where the inode has a 0.
   for n in 0..3 { names &= @inode_bits[n] ^ (u64(inode >> n & 1) -% 1) }
   names
 }
@@ -70,13 +75,14 @@ pub fn Shape.pointers_of(self, inode: Inode) -> u8 { u8.wrap(@pointers >> (8 * i
 
 pub inline fn Shape.blocks_of(self, inode: Inode) -> Blocks {
   pointers = @pointers_of(inode)
-  (u16(1) << (pointers & 15) | u16(1) << (pointers >> 4)) & ~u16(1)
+  (u16(1) << (pointers & 15) | u16(1) << (pointers >> 4)) & ~u16(1)  // A pointer of 0 is none.
 }
 
 inline fn Shape.toggle_name(edit self, place: Place, inode: Inode) {
   for n in 0..3 { @inode_bits[n] ^= u64(inode >> n & 1) << place }
 }
 
+// Adding block 0, which stands for none, changes nothing.
 inline fn Shape.add_block(edit self, inode: Inode, block: Block) {
   half = if @pointers_of(inode) == 0 { 0 } else { 4 }
   @pointers |= u64(block) << (8 * inode + half)
@@ -103,6 +109,7 @@ fn Shape.is_within(self, directory: Inode, ancestor: Inode) -> Bool {
 pub fn directory_of(place: Place) -> Inode { place / slot_count }
 pub fn places_in(directory: Inode) -> Places { (name_places & 0xff) << (slot_count * directory) }
 
+// What stays the same through a search.
 pub data Goal {
   shape: Shape,
   names: [Places; inode_count] = [0; inode_count],  // These are the shape's names for each inode.
@@ -138,6 +145,7 @@ pub type Position {
   pub readonly waiting: Places = 0,
 }
 
+// Returns where a search starts, and what it's for.
 pub fn compare(from: Volume, to: Volume) -> (Position, Goal) {
   var position = Position { shape: Shape.of(from) }
   var goal = Goal { shape: Shape.of(to) }

@@ -70,6 +70,7 @@ simd fn Search.can_finish(edit self, from: Position, goal: Goal, allowance: Int)
     is_tight and can_go_first(move)
   })
 
+  // The moves may have stopped early without an answer, so only the trail can tell.
   is_found = not @trail.is_empty()
   if not is_found and @visits - first_visit >= visits_worth_saving { @too_few[from] = allowance }
   is_found
