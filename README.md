@@ -48,8 +48,7 @@ its answer is remembered. In 23 million random positions a search took 3 µs on 
 slowest 56 ms. There's no proved bound.
 
 bench/class.py times a class of students who make mistakes and ask for hints. A whole session takes
-about 0.3 ms, of which over half goes on starting any process at all. The script's own work adds
-about as much again.
+about 0.4 ms, of which over half goes on starting any process at all.
 
     bench/class.py record tmp/main tmp/class   # before a change
     bench/class.py time tmp/main tmp/class     # after it: fails if any reply differs
