@@ -1,5 +1,7 @@
 // These tests run the real main on a simulated machine.
 import server/scenarios { run_command }
+import ./calls
+import ./view { Column }
 
 fn with_tool(scene: fn()) { scenarios.run(main, autostart: false, scene) }
 
@@ -76,4 +78,22 @@ test "a usual command is read as cli would read it" {
   if usual_command(words) is some(command) {
     expect command == cli.parse<Command>("whichcall", words)
   }
+}
+
+test "both games set the puzzle that the options name" with scenarios {
+  (seed, count) = each((7, 6), (0, 1), (999_999, 8), (-1, 2), (Int.max_value(), 4))
+  options = each("--seed {seed} --calls {count}", "-n {count} --seed={seed}")
+  puzzle = Puzzle.generate(seed, count)
+  drawing = view.draw([
+    Column { title: "BEFORE", bytes: puzzle.before.bytes },
+    Column { title: "AFTER", bytes: puzzle.after.bytes },
+  ])
+
+  with_tool(() => {
+    for game in ["explain", "predict"] {
+      shown = run_command("{game} {options}", input: "answer\n").stdout
+      expect shown.starts_with("Puzzle --seed {seed} --calls {count}\n")
+      expect shown.contains(drawing) and shown.contains("{calls.line_of(puzzle.hidden)}\n")
+    }
+  })
 }
