@@ -38,6 +38,7 @@ pub fn Attempt.make(edit self, more: [Call]) {
   claim succeeds == (calls.replay(@puzzle.before, old @made + more) is not none)
   claim @made == if succeeds { old @made + more } else { old @made }
   claim @puzzle == old @puzzle
+  claim if fails { identical(self, old self) }
 
   proof calls.replay_joined(@puzzle.before, @made, more)
   @current = calls.run_all(@current, more)

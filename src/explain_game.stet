@@ -9,6 +9,7 @@ import ./view { Column }
 const list_of_calls = "The calls are {Verb.all.map(verb => verb.name).join(", ")}."
 
 pub type ExplainGame { attempt: Attempt }
+  claim every method { @attempt.puzzle == old @attempt.puzzle }
 
 pub fn ExplainGame.new(take puzzle: Puzzle) -> ExplainGame {
   ExplainGame { attempt: Attempt.new(puzzle) }
@@ -26,6 +27,11 @@ pub ExplainGame is Game {
   }
 
   fn enter(edit self, line: Str) -> Bool fails Rejected {
+    claim succeeds
+      == (calls.parse_all(line) returns more
+        and calls.replay(@attempt.puzzle.before, old @attempt.made + more) is not none)
+    claim if succeeds { @attempt.made == old @attempt.made + calls.parse_all(line) }
+
     had = @attempt.made.size
     @attempt.make(calls.parse_all(line))
     had < @minimum() <= @attempt.made.size
@@ -33,7 +39,12 @@ pub ExplainGame is Game {
 
   fn undo(edit self) -> Text? { @attempt.undo().map(call => call.text()) }
   fn restart(edit self) { @attempt = Attempt.new(@attempt.puzzle) }
-  fn is_solved(self) -> Bool { @attempt.is_solved() }
+
+  fn is_solved(self) -> Bool {
+    claim result == @attempt.is_solved()
+
+    @attempt.is_solved()
+  }
 
   fn progress(self) -> Text {
     blocks = mismatch.wrong_blocks(@attempt.current.bytes, @attempt.puzzle.after.bytes)

@@ -62,6 +62,7 @@ pub fn last_change(before: Volume, made: [Call], at: Address) -> Size? {
 // Says what a byte that differs is for, what it holds and should hold, and the rule behind it.
 pub fn describe(actual: Image, expected: Image, at: Address) -> Text {
   require actual[at] != expected[at]
+  proved require first_mismatch(actual, expected) == at
 
   field = field_at(actual, expected, at)
   (have, want) = (actual[at], expected[at])

@@ -8,6 +8,7 @@ import ./session { Game }
 import ./view { Column }
 
 pub type PredictGame { prediction: Prediction }
+  claim every method { @prediction.puzzle == old @prediction.puzzle }
 
 pub fn PredictGame.new(take puzzle: Puzzle) -> PredictGame {
   PredictGame { prediction: Prediction.new(puzzle) }
@@ -24,13 +25,23 @@ pub PredictGame is Game {
 
   // Nothing tells how many writes a student needs, so only they can say when they're done.
   fn enter(edit self, line: Str) -> Bool fails Rejected {
+    claim succeeds == (prediction.parse_all(line) succeeds)
+    claim if succeeds {
+      @prediction.writes == old @prediction.writes + prediction.parse_all(line)
+    }
+
     @prediction.write(prediction.parse_all(line))
     false
   }
 
   fn undo(edit self) -> Text? { @prediction.undo().map(write => write.text()) }
   fn restart(edit self) { @prediction = Prediction.new(@prediction.puzzle) }
-  fn is_solved(self) -> Bool { @prediction.is_solved() }
+
+  fn is_solved(self) -> Bool {
+    claim result == @prediction.is_solved()
+
+    @prediction.is_solved()
+  }
 
   // Which blocks change is part of the question, so this doesn't say.
   fn progress(self) -> Text { "{@prediction.writes.size.with_noun("change")} written." }

@@ -47,3 +47,46 @@ test "a refused line, an undo and a reset leave no change behind" {
 }
 
 test "giving up shows the blocks after the calls" { expect reply_to(["answer"]).contains("data X") }
+
+type Action = write(at: u8, byte: u8, count: u8) | refused(at: u8) | undo | reset | ask(Question)
+type Question = hint | check | mine | show | help
+
+test "the prediction is what was typed, whatever was refused or taken back" (
+  actions: List<Action>,
+) {
+  puzzle = puzzle_of("create /a", "link /a /b; append /a X")
+  var conversation = session.start(PredictGame.new(puzzle))
+  var history: List<Image> = [puzzle.before.bytes]
+  for action in actions {
+    was = copy conversation
+    match action {
+      :write(at, byte, count) => {
+        (size, hex) = (count % 4 + 1, Int(byte).hex(2))
+        reply = conversation.respond("{Int(at).hex(2)}{" {hex}".repeat(size)}")
+        expect reply.starts_with("Nothing changed") == (Int(at) + size > 256)
+        if Int(at) + size <= 256 {
+          var bytes = history[history.size - 1]
+          for offset in 0..size { bytes[Int(at) + offset] = byte }
+          history.push(bytes)
+        }
+      }
+      :refused(at) => {
+        expect conversation.respond("{Int(at).hex(2)} 77; 25 zz").starts_with("Nothing changed")
+        expect conversation == was
+      }
+      :undo => {
+        _ = conversation.respond("undo")
+        history.truncate(max(history.size - 1, 1))
+      }
+      :reset => {
+        _ = conversation.respond("reset")
+        history.truncate(1)
+      }
+      :ask(question) => _ = conversation.respond(question.name)
+    }
+
+    expect conversation.game.prediction.bytes == history.last()
+    expect conversation.is_over == (history.last() == puzzle.after.bytes)
+    if conversation.is_over { return }
+  }
+}

@@ -43,15 +43,31 @@ pub fn parse_all(line: Str) -> List<Write> {
 pub type Prediction {
   pub readonly puzzle: Puzzle,
   pub readonly writes: List<Write> = [],
-  pub readonly bytes: Image,  // These are the puzzle's first bytes, with all of the writes applied.
+  pub readonly bytes: Image,
+}
+  claim every at in 0..volume_size { @bytes[at] == predicted(@puzzle.before.bytes, @writes, at) }
+
+// What some writes mean: a byte is what the last of them put there, or else is as it was.
+pub spec fn predicted(before: Image, writes: [Write], at: Address) -> u8 {
+  last = writes.last() else return before[at]
+  if last.at <= at < last.at + last.bytes.size { return last.bytes[at - last.at] }
+  predicted(before, writes[..writes.size - 1], at)
 }
 
 pub fn Prediction.new(take puzzle: Puzzle) -> Prediction {
+  claim result.puzzle == old puzzle and result.writes.is_empty()
+
   Prediction { bytes: puzzle.before.bytes, puzzle }
 }
 
 pub fn Prediction.write(edit self, more: [Write]) {
-  for write in more {
+  claim @writes == old @writes + more and @puzzle == old @puzzle
+
+  for done, write in more {
+    invariant every at in 0..volume_size {
+      @bytes[at] == predicted(@puzzle.before.bytes, @writes + more[..done], at)
+    }
+
     @bytes[write.at..write.at + write.bytes.size].copy_from(write.bytes)
   }
 
@@ -60,6 +76,13 @@ pub fn Prediction.write(edit self, more: [Write]) {
 
 // Takes back the last write, and returns it.
 pub fn Prediction.undo(edit self) -> Write? {
+  claim match result {
+    some(write) => old @writes == @writes + [write]
+    none => (old @writes).is_empty() and @writes.is_empty()
+  }
+
+  claim @puzzle == old @puzzle
+
   last = try @writes.pop()
   earlier = replace(edit @writes, [])
   @bytes = @puzzle.before.bytes
@@ -67,7 +90,13 @@ pub fn Prediction.undo(edit self) -> Write? {
   last
 }
 
-pub fn Prediction.is_solved(self) -> Bool { @bytes == @puzzle.after.bytes }
+pub fn Prediction.is_solved(self) -> Bool {
+  claim result == every at in 0..volume_size {
+    predicted(@puzzle.before.bytes, @writes, at) == @puzzle.after.bytes[at]
+  }
+
+  @bytes == @puzzle.after.bytes
+}
 
 // Returns the right bytes for the first row that has a wrong one, or none if they're all right.
 pub fn hint(guess: Image, goal: Image) -> Write? {

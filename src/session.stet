@@ -9,6 +9,7 @@ pub trait Game {
 
   // Adds a line to the student's answer, and returns whether that makes a whole answer.
   enter(edit self, line: Str) -> Bool fails Rejected
+    claim if fails { identical(self, old self) }
 
   // Takes back the last thing that was entered, and returns it.
   undo(edit self) -> Text?
@@ -21,6 +22,7 @@ pub trait Game {
 
   // This is only asked for once the puzzle is solved.
   praise(self) -> Text
+    proved require @is_solved()
 
   // These are only asked for while it isn't.
   first_mistake(self) -> Text
@@ -53,12 +55,23 @@ pub type Session<G: Game> {
 pub fn start<G: Game>(take game: G) -> Session<G> { Session { game } }
 
 pub fn Session.respond(edit self, line: Str) -> Text {
-  if Command.from_name(line.trim()) is some(command) { return @obey(command) }
-  if line.is_blank() { return "" }
-  is_whole = @game.enter(line) catch rejected {
-    return "Nothing changed: {printf.replace_control_chars(rejected.reason)}."
+  // A line that's refused changes nothing.
+  claim if Session.enter failed _ { identical(self, old self) }
+
+  // A line that solves the puzzle gets its praise, and ends it.
+  claim if not (old @game).is_solved() and @game.is_solved() {
+    @is_over and result.ends_with(@game.praise())
   }
 
+  if Command.from_name(line.trim()) is some(command) { return @obey(command) }
+  if line.is_blank() { return "" }
+  @enter(line) catch rejected {
+    "Nothing changed: {printf.replace_control_chars(rejected.reason)}."
+  }
+}
+
+fn Session.enter(edit self, line: Str) -> Text {
+  is_whole = @game.enter(line)
   @after_change(is_whole)
 }
 
