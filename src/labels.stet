@@ -1,6 +1,6 @@
 // Gives the search's moves their names and letters.
-import ./layout { Address, Letter, Name, block_of, entry_at, slot_count }
-import ./position { Move, Place, directory_of }
+import ./layout { Address, Letter, Name, Place, block_of, entry_at, slot_count }
+import ./position { Move, directory_of }
 import ./volume { NewEntry, Operation, Volume }
 
 pub fn operation_for(move: Move, on: Volume, goal: Volume) -> Operation {

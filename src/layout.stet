@@ -40,6 +40,10 @@ pub type Inode = Int where 0 <= it < inode_count
 pub type Slot = Int where 0 <= it < slot_count
 pub type BlockIndex = Int where 0 <= it < blocks_per_file
 
+// A slot of a directory, numbered as 8 times the directory's inode plus the slot.
+pub const place_count = inode_count * slot_count
+pub type Place = Int where 0 <= it < place_count
+
 pub type Name = u8 where 'a' <= it <= 'z'
 pub type Letter = u8 where 'A' <= it <= 'Z'
 

@@ -6,12 +6,10 @@
 // letter. Any answer can be relabeled to do that, so no length is missed.
 import ./bits { any_item, each_item, has }
 import ./layout {
-  Block, Inode, block_at, blocks_per_file, entry_at, first_name_slot, inode_count, root, slot_count,
+  Block, Inode, Place, block_at, blocks_per_file, entry_at, first_name_slot, inode_count, root,
+  slot_count,
 }
 import ./volume { Volume }
-
-// A slot of a directory, numbered as 8 times the directory's inode plus the slot.
-pub type Place = Int where 0 <= it < inode_count * slot_count
 
 // These are sets, with item 0 in the lowest bit.
 pub type Places = u64
