@@ -223,9 +223,7 @@ pub spec fn Contents.create(self, directory: Inode, name: Name) -> Contents? {
 
 pub spec fn Contents.mkdir(self, parent: Inode, name: Name) -> Contents? {
   (place, directory) = (try @place_for(parent, name), try @free_inode())
-  @with_node(directory, Node { kind: directory_kind, first: try @free_block() })
-    .with_entry(directory * slot_count, Entry { name: dot, inode: directory })
-    .with_entry(directory * slot_count + 1, Entry { name: dot_dot, inode: parent })
+  @with_directory(directory, try @free_block(), parent)
     .with_entry(place, Entry { name, inode: directory })
 }
 
@@ -278,6 +276,17 @@ pub spec fn Contents.rename(self, from: Place, directory: Inode, name: Name) -> 
   }
 
   moved.with_entry(to, Entry { name, inode }).with_entry(from, Entry {})
+}
+
+pub inline spec fn Contents.with_directory(
+  self,
+  directory: Inode,
+  block: Block,
+  parent: Inode,
+) -> Contents {
+  @with_node(directory, Node { kind: directory_kind, first: block })
+    .with_entry(directory * slot_count, Entry { name: dot, inode: directory })
+    .with_entry(directory * slot_count + 1, Entry { name: dot_dot, inode: parent })
 }
 
 pub inline spec fn Contents.with_node(self, inode: Inode, node: Node) -> Contents {

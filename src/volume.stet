@@ -1,15 +1,27 @@
 // The file system's raw structures, and the operations that change them. An operation names inodes
 // and entries directly, as a kernel's do once it has looked up a path.
 import ./bits
+import ./contents { Contents, Entry }
 import ./layout {
-  Address, Block, BlockIndex, Image, Inode, Letter, Name, bit_of, block_at, block_bitmap, block_of,
-  blocks_per_file, directory_kind, dot, dot_dot, entry_at, file_kind, first_data_block,
-  first_name_slot, inode_bitmap, inode_count, inode_size, kind_at, links_at, pointer_at, root,
+  Address, Block, BlockIndex, Image, Inode, Letter, Name, block_bitmap, block_of, block_size,
+  entry_size, free_kind, blocks_per_file, directory_kind, dot, dot_dot, entry_at, file_kind,
+  first_data_block, first_name_slot, inode_bitmap, inode_count, kind_at, links_at, pointer_at, root,
   slot_count,
 }
+import ./storage {
+  add_block, add_entry, add_inode, contents_of, first_free, is_in_step, remove_blocks, remove_entry,
+  remove_inode,
+}
 
-// Only this module writes to a Volume, so one is always a sound file system.
 pub type Volume { pub readonly bytes: Image }
+  // A volume is always a sound file system.
+  claim contents_of(@bytes).is_sound() and is_in_step(@bytes)
+
+pub inline spec fn Volume.contents(self) -> Contents { contents_of(@bytes) }
+
+pub inline spec fn Volume.place_at(self, entry: Int) -> layout.Place? {
+  storage.place_at(@contents(), entry)
+}
 
 // An entry that's yet to be made.
 pub data NewEntry { directory: Inode, name: Name }
@@ -39,10 +51,9 @@ pub table Refusal | reason: Str {
 
 // Returns a volume with nothing on it but an empty root directory.
 pub fn Volume.new() -> Volume {
-  var volume = Volume { bytes: [0; layout.volume_size] }
-  for block in 0..first_data_block { volume.mark_used(block_bitmap, block) }
-  volume.make_directory(root, first_data_block, parent: root)
-  volume
+  var bytes = storage.blank()
+  make_directory(edit bytes, root, first_data_block, parent: root)
+  Volume { bytes }
 }
 
 pub fn Volume.kind(self, inode: Inode) -> u8 { @bytes[kind_at(inode)] }
@@ -64,11 +75,41 @@ pub fn Volume.directory_of(self, entry: Address) -> Inode {
   @inode_in(entry_at(block_of(entry), 0))
 }
 
-pub fn Volume.parent(self, directory: Inode) -> Inode { @inode_in(entry_at(@block(directory), 1)) }
+pub fn Volume.parent(self, directory: Inode) -> Inode {
+  claim if @is_directory(directory) {
+    result == @contents().parent(directory) and @is_directory(result)
+  }
+
+  proof if @is_directory(directory) { slot_is_stored(self, directory, 1) }
+  @inode_in(entry_at(@block(directory), 1))
+}
+
+// Says where to find a directory's entry.
+pub proof fn slot_is_stored(volume: Volume, directory: Inode, slot: layout.Slot) {
+  spec place = directory * slot_count + slot
+  spec at = entry_at(volume.block(directory), slot)
+
+  require volume.is_directory(directory)
+
+  claim volume.place_at(at) == place
+  claim volume.contents().entries[place]
+    == Entry { name: volume.bytes[at], inode: volume.bytes[at + 1] }
+}
 
 pub fn Volume.find_entry(self, directory: Inode, name: u8) -> Address? {
+  spec place = @contents().find(directory, name)
+  claim if @is_directory(directory) { (result is none) == (place is none) }
+  claim if @is_directory(directory) and result is some(entry) { @place_at(entry) == place }
+
   block = @block(directory)
   for slot in first_name_slot..slot_count {
+    invariant if @is_directory(directory) {
+      every lower in directory * slot_count + first_name_slot..directory * slot_count + slot {
+        @contents().entries[lower].name != name
+      }
+    }
+
+    proof if @is_directory(directory) { slot_is_stored(self, directory, slot) }
     if @bytes[entry_at(block, slot)] == name { return entry_at(block, slot) }
   }
 
@@ -86,19 +127,74 @@ pub inline fn Volume.each_entry(self, visit: fn(Address)) {
 
 pub fn Volume.first_free_entry(self, directory: Inode) -> Address? { @find_entry(directory, 0) }
 
-pub fn Volume.first_free_block(self) -> Block? { layout.first_free(@bytes.load_be16(block_bitmap)) }
+pub fn Volume.first_free_block(self) -> Block? {
+  claim result == @contents().free_block()
+
+  first_free(@bytes, block_bitmap)
+}
 
 fn Volume.first_free_inode(self) -> Inode? {
-  Inode.of(try layout.first_free(@bytes.load_be16(inode_bitmap)))
+  claim result == @contents().free_inode()
+
+  Inode.of(try first_free(@bytes, inode_bitmap))
 }
 
 pub fn Volume.removal_of(self, entry: Address) -> Operation {
   if @is_file(@inode_in(entry)) { :unlink(entry) } else { :rmdir(entry) }
 }
 
+// Whether an operation's inodes and entries are in use, as they are once a path has been looked up.
+fn Volume.has_operands(self, operation: Operation) -> Bool {
+  match operation {
+    :create(new) | :mkdir(new) => @is_directory(new.directory)
+    :append(inode, _) | :truncate(inode) => @kind(inode) != free_kind
+    :link(inode, new) => @kind(inode) != free_kind and @is_directory(new.directory)
+    :unlink(entry) | :rmdir(entry) => @has_entry(entry)
+    :rename(entry, new) => @has_entry(entry) and @is_directory(new.directory)
+  }
+}
+
+pub fn Volume.has_entry(self, entry: Address) -> Bool {
+  claim result == (@place_at(entry) is some(place) and @contents().is_named(place))
+
+  proof if @place_at(entry) is some(place) {
+    slot_is_stored(self, place / slot_count, 0)
+    slot_is_stored(self, place / slot_count, place % slot_count)
+  }
+
+  directory = Inode.of(@bytes[entry_at(block_of(entry), 0) + 1]) else return false
+  slot = entry % block_size / entry_size
+  proof if @is_directory(directory) { slot_is_stored(self, directory, slot) }
+  @is_directory(directory)
+    and entry == entry_at(@block(directory), slot)
+    and slot >= first_name_slot
+    and @bytes[entry] != 0
+}
+
+// What an operation leaves, or none if it isn't legal.
+pub spec fn Volume.contents_after(self, operation: Operation) -> Contents? {
+  held = @contents()
+  match operation {
+    :create(new) => held.create(new.directory, new.name)
+    :mkdir(new) => held.mkdir(new.directory, new.name)
+    :append(file, letter) => held.append(file, letter)
+    :truncate(file) => held.truncate(file)
+    :link(file, new) => held.link(file, new.directory, new.name)
+    :unlink(entry) => held.unlink(try @place_at(entry))
+    :rmdir(entry) => held.rmdir(try @place_at(entry))
+    :rename(entry, new) => held.rename(try @place_at(entry), new.directory, new.name)
+  }
+}
+
+spec fn Volume.does(self, before: Volume, is_done: Bool, expected: Contents?) -> Bool {
+  if is_done { @contents() == expected } else { expected is none and @bytes == before.bytes }
+}
+
 // Each operation makes all of its checks before its first write.
 pub fn Volume.apply(edit self, operation: Operation) {
+  require @has_operands(operation)
   claim if fails { @bytes == old @bytes }
+  claim (old self).contents_after(operation) == if succeeds { @contents() } else { none }
 
   match operation {
     :create(new) => @create(new)
@@ -113,133 +209,194 @@ pub fn Volume.apply(edit self, operation: Operation) {
 }
 
 fn Volume.create(edit self, new: NewEntry) {
+  proved require @has_operands(:create(new))
+  claim @does(old self, succeeds, (old self).contents_after(:create(new)))
+
+  spec before = @contents()
   entry = @place_for(new)
   file = @first_free_inode() else fail Refusal.no_free_inode
-  @mark_used(inode_bitmap, file)
-  @bytes[kind_at(file)] = file_kind
-  @add_entry(entry, new.name, file)
+  add_inode(edit @bytes, file, file_kind)
+  add_entry(edit @bytes, entry, new.name, file)
+  proof contents.create_is_sound(before, new.directory, new.name, contents_of(@bytes))
 }
 
 fn Volume.mkdir(edit self, new: NewEntry) {
+  proved require @has_operands(:mkdir(new))
+  claim @does(old self, succeeds, (old self).contents_after(:mkdir(new)))
+
+  spec before = @contents()
   entry = @place_for(new)
   directory = @first_free_inode() else fail Refusal.no_free_inode
   block = @first_free_block() else fail Refusal.no_free_block
-  @make_directory(directory, block, parent: new.directory)
-  @add_entry(entry, new.name, directory)
+  make_directory(edit @bytes, directory, block, parent: new.directory)
+  add_entry(edit @bytes, entry, new.name, directory)
+  proof contents.mkdir_is_sound(before, new.directory, new.name, contents_of(@bytes))
 }
 
 fn Volume.append(edit self, file: Inode, letter: Letter) {
+  proved require @has_operands(:append(file, letter))
+  claim @does(old self, succeeds, (old self).contents_after(:append(file, letter)))
+
+  spec before = @contents()
   if @is_directory(file) { fail Refusal.is_directory }
   if @block(file, blocks_per_file - 1) != 0 { fail Refusal.file_full }
   block = @first_free_block() else fail Refusal.no_free_block
-  @add_block(file, block)
-  @bytes[block_at(block)] = letter
+  add_block(edit @bytes, file, block, letter)
+  proof contents.append_is_sound(before, file, letter, contents_of(@bytes))
 }
 
 fn Volume.truncate(edit self, file: Inode) {
+  proved require @has_operands(:truncate(file))
+  claim @does(old self, succeeds, (old self).contents_after(:truncate(file)))
+
+  spec before = @contents()
   if @is_directory(file) { fail Refusal.is_directory }
-  @free_blocks(file)
+  remove_blocks(edit @bytes, file)
+  proof contents.truncate_is_sound(before, file, contents_of(@bytes))
 }
 
 fn Volume.link(edit self, file: Inode, new: NewEntry) {
+  proved require @has_operands(:link(file, new))
+  claim @does(old self, succeeds, (old self).contents_after(:link(file, new)))
+
+  spec before = @contents()
   if @is_directory(file) { fail Refusal.is_directory }
   entry = @place_for(new)
-  @add_entry(entry, new.name, file)
+  add_entry(edit @bytes, entry, new.name, file)
+  proof contents.link_is_sound(before, file, new.directory, new.name, contents_of(@bytes))
 }
 
 fn Volume.unlink(edit self, entry: Address) {
+  proved require @has_operands(:unlink(entry))
+  claim @does(old self, succeeds, (old self).contents_after(:unlink(entry)))
+
+  spec before = @contents()
+  spec place = @place_at(entry) else never
   file = @inode_in(entry)
   if @is_directory(file) { fail Refusal.is_directory }
-  @remove_entry(entry)
-  if @bytes[links_at(file)] == 0 { @free_inode(file) }
+  remove_entry(edit @bytes, entry)
+  proof contents.file_links_are_names(before, place, contents_of(@bytes))
+  if @bytes[links_at(file)] == 0 {
+    remove_blocks(edit @bytes, file)
+    remove_inode(edit @bytes, file)
+  }
+
+  proof contents.unlink_is_sound(before, place, contents_of(@bytes))
 }
 
 fn Volume.rmdir(edit self, entry: Address) {
+  proved require @has_operands(:rmdir(entry))
+  claim @does(old self, succeeds, (old self).contents_after(:rmdir(entry)))
+
+  spec before = @contents()
+  spec place = @place_at(entry) else never
   directory = @inode_in(entry)
   if not @is_directory(directory) { fail Refusal.not_directory }
-  block = @block(directory)
-  for slot in first_name_slot..slot_count {
-    if @bytes[entry_at(block, slot)] != 0 { fail Refusal.not_empty }
-  }
+  if not @is_empty(directory) { fail Refusal.not_empty }
 
-  @remove_entry(entry)
-  @remove_entry(entry_at(block, 1))
-  @free_inode(directory)
+  block = @block(directory)
+  proof slot_is_stored(self, directory, 0)
+  proof slot_is_stored(self, directory, 1)
+  remove_entry(edit @bytes, entry)
+  remove_entry(edit @bytes, entry_at(block, 1))
+  remove_entry(edit @bytes, entry_at(block, 0))
+  proof contents.empty_directory_has_no_other_links(before, place, contents_of(@bytes))
+  remove_blocks(edit @bytes, directory)
+  remove_inode(edit @bytes, directory)
+  proof contents.rmdir_is_sound(before, place, contents_of(@bytes))
 }
 
 // The new entry is added before the old one is removed, so it never reuses that slot.
 fn Volume.rename(edit self, entry: Address, new: NewEntry) {
+  proved require @has_operands(:rename(entry, new))
+  claim @does(old self, succeeds, (old self).contents_after(:rename(entry, new)))
+
+  spec before = @contents()
+  spec place = @place_at(entry) else never
   inode = @inode_in(entry)
   new_entry = @place_for(new)
   if @is_directory(inode) {
     if @is_within(new.directory, inode) { fail Refusal.inside_itself }
     parent_entry = entry_at(@block(inode), 1)
-    @remove_entry(parent_entry)
-    @add_entry(parent_entry, dot_dot, new.directory)
+    remove_entry(edit @bytes, parent_entry)
+    add_entry(edit @bytes, parent_entry, dot_dot, new.directory)
   }
 
-  @add_entry(new_entry, new.name, inode)
-  @remove_entry(entry)
+  add_entry(edit @bytes, new_entry, new.name, inode)
+  remove_entry(edit @bytes, entry)
+  proof contents.rename_is_sound(before, place, new.directory, new.name, contents_of(@bytes))
+}
+
+fn Volume.is_empty(self, directory: Inode) -> Bool {
+  spec start = directory * slot_count
+  proved require @is_directory(directory)
+  claim result == not any inside in start..start + slot_count { @contents().is_named(inside) }
+
+  block = @block(directory)
+  for slot in first_name_slot..slot_count {
+    invariant every inside in directory * slot_count..directory * slot_count + slot {
+      not @contents().is_named(inside)
+    }
+
+    proof slot_is_stored(self, directory, slot)
+    prove @contents().is_named(directory * slot_count + slot)
+      == (@bytes[entry_at(block, slot)] != 0)
+    if @bytes[entry_at(block, slot)] != 0 { return false }
+  }
+
+  true
 }
 
 fn Volume.is_within(self, directory: Inode, ancestor: Inode) -> Bool {
+  proved require @is_directory(directory)
+  claim result == @contents().is_within(directory, ancestor)
+
   var at = directory
-  while at != ancestor and at != root { at = @parent(at) }
+  spec var passed: u8 = 0
+  while at != ancestor and at != root {
+    invariant @is_directory(at) and @contents().is_within(directory, at)
+    invariant not has_bit(passed, ancestor) and (at == directory or has_bit(passed, directory))
+    invariant every inode in 0..inode_count {
+      if has_bit(passed, inode) {
+        @contents().is_directory(inode)
+          and (@contents().parent(inode) == at or has_bit(passed, @contents().parent(inode)))
+      }
+    }
+
+    spec passed |= u8(1) << at
+    at = @parent(at)
+  }
+
+  prove at == ancestor
+    or (@contents().has_parents(passed | 1)
+      and has_bit(passed | 1, directory)
+      and not has_bit(passed | 1, ancestor))
   at == ancestor
 }
 
 fn Volume.place_for(self, new: NewEntry) -> Address {
+  proved require @is_directory(new.directory)
+  claim succeeds == (@contents().place_for(new.directory, new.name) is not none)
+  claim if succeeds {
+    @place_at(result) == @contents().place_for(new.directory, new.name)
+  }
+
   if @find_entry(new.directory, new.name) is not none { fail Refusal.exists }
   @first_free_entry(new.directory) else fail Refusal.directory_full
 }
 
-fn Volume.make_directory(edit self, directory: Inode, block: Block, parent: Inode) {
-  @mark_used(inode_bitmap, directory)
-  @bytes[kind_at(directory)] = directory_kind
-  @add_block(directory, block)
-  @add_entry(entry_at(block, 0), dot, directory)
-  @add_entry(entry_at(block, 1), dot_dot, parent)
-}
+fn make_directory(edit bytes: Image, directory: Inode, block: Block, parent: Inode) {
+  spec was = contents_of(old bytes)
+  proved require is_in_step(bytes),
+    was.nodes[directory].kind == free_kind,
+    not was.uses_block(block)
+  claim is_in_step(bytes)
+  claim contents_of(bytes) == was.with_directory(directory, block, parent)
 
-fn Volume.add_entry(edit self, entry: Address, name: u8, inode: Inode) {
-  @bytes[entry] = name
-  @bytes[entry + 1] = u8(inode)
-  @bytes[links_at(inode)] += 1
+  add_inode(edit bytes, directory, directory_kind)
+  add_block(edit bytes, directory, block, 0)
+  prove storage.is_stored_at(contents_of(bytes), directory * slot_count, entry_at(block, 0))
+  add_entry(edit bytes, entry_at(block, 0), dot, directory)
+  prove storage.is_stored_at(contents_of(bytes), directory * slot_count + 1, entry_at(block, 1))
+  add_entry(edit bytes, entry_at(block, 1), dot_dot, parent)
 }
-
-fn Volume.remove_entry(edit self, entry: Address) {
-  @bytes[links_at(@inode_in(entry))] -= 1
-  @erase(entry, layout.entry_size)
-}
-
-fn Volume.add_block(edit self, inode: Inode, block: Block) {
-  @mark_used(block_bitmap, block)
-  index = if @block(inode) == 0 { 0 } else { 1 }
-  @bytes[pointer_at(inode, index)] = u8(block)
-}
-
-fn Volume.free_blocks(edit self, inode: Inode) {
-  for index in 0..blocks_per_file {
-    block = @block(inode, index)
-    if block == 0 { break }
-    @mark_free(block_bitmap, block)
-    @erase(block_at(block), layout.block_size)
-    @bytes[pointer_at(inode, index)] = 0
-  }
-}
-
-fn Volume.free_inode(edit self, inode: Inode) {
-  @free_blocks(inode)
-  @mark_free(inode_bitmap, inode)
-  @erase(kind_at(inode), inode_size)
-}
-
-fn Volume.mark_used(edit self, bitmap: Address, item: Size) {
-  @bytes[bitmap + item / 8] |= bit_of(item)
-}
-
-fn Volume.mark_free(edit self, bitmap: Address, item: Size) {
-  @bytes[bitmap + item / 8] &= ~bit_of(item)
-}
-
-fn Volume.erase(edit self, start: Address, size: Size) { @bytes[start..start + size].fill(0) }

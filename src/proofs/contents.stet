@@ -144,3 +144,60 @@ pub proof fn rename_is_sound(
     }
   }
 }
+
+// No . or .. leads to a file.
+pub proof fn file_links_are_names(before: Contents, place: Place, rest: Contents) {
+  spec file = before.entries[place].inode
+
+  require before.is_sound(), before.is_file(file), rest == before.with_entry(place, Entry {})
+
+  claim (rest.links(file) != 0) == rest.has_name(file)
+
+  prove every other in 0..place_count {
+    if rest.entries[other].name != 0 and rest.entries[other].inode == before.entries[place].inode {
+      rest.is_named(other)
+    }
+  } by {
+    dots_lead_to_directories(before, other)
+  }
+}
+
+// Only its name and its own . lead to an empty directory.
+pub proof fn empty_directory_has_no_other_links(before: Contents, place: Place, rest: Contents) {
+  spec directory = before.entries[place].inode
+  spec start = directory * slot_count
+
+  require before.is_sound(), before.rmdir(place) is not none
+  require rest == before
+    .with_entry(place, Entry {})
+    .with_entry(start + 1, Entry {})
+    .with_entry(start, Entry {})
+
+  claim rest.links(directory) == 0
+
+  prove every other in 0..place_count {
+    rest.entries[other].name == 0 or rest.entries[other].inode != before.entries[place].inode
+  } by {
+    dots_lead_to_directories(before, other)
+    if other / slot_count != root and before.is_directory(other / slot_count) {
+      prove before.has_name(other / slot_count)
+    }
+  }
+}
+
+proof fn dots_lead_to_directories(held: Contents, place: Place) {
+  spec entry = held.entries[place]
+
+  require held.is_sound()
+
+  claim if entry.name != 0 and not held.is_named(place) {
+    held.is_directory(entry.inode)
+      and held.is_directory(place / slot_count)
+      and entry.inode
+        == if place % slot_count == 0 {
+          place / slot_count
+        } else {
+          held.parent(place / slot_count)
+        }
+  }
+}
