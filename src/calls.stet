@@ -1,5 +1,6 @@
 // The calls as a student writes them, with paths, and how they're run on a volume.
-import ./layout { Address, Inode, Letter, Name, root }
+import ./contents { Contents }
+import ./layout { Address, Inode, Letter, Name, Place, root }
 import ./volume { NewEntry, Operation, Volume }
 
 // The names that lead from the root to a file or a directory. The root itself has none.
@@ -106,8 +107,42 @@ fn parse_letter(text: Str) -> Letter {
   fail Rejected { reason: "`{text}` isn't one capital letter" }
 }
 
+// What a call means: what the volume holds afterward, or none if the call isn't legal.
+pub spec fn Call.effect(self, held: Contents) -> Contents? {
+  match self {
+    :create(path) => held.create(try parent_of(held, path), try path.last())
+    :mkdir(path) => held.mkdir(try parent_of(held, path), try path.last())
+    :append(path, letter) => held.append(try inode_of(held, path), letter)
+    :truncate(path) => held.truncate(try inode_of(held, path))
+    :link(from, to) => held.link(try inode_of(held, from), try parent_of(held, to), try to.last())
+    :unlink(path) => held.unlink(try place_of(held, path))
+    :rmdir(path) => held.rmdir(try place_of(held, path))
+    :rename(from, to) =>
+      held.rename(try place_of(held, from), try parent_of(held, to), try to.last())
+  }
+}
+
+spec fn inode_of(held: Contents, path: [Name]) -> Inode? {
+  name = path.last() else return root
+  directory = try inode_of(held, path[..path.size - 1])
+  if not held.is_directory(directory) { return none }
+  Inode.of(held.entries[try held.find(directory, name)].inode)
+}
+
+spec fn parent_of(held: Contents, path: [Name]) -> Inode? {
+  if path.is_empty() { return none }
+  parent = try inode_of(held, path[..path.size - 1])
+  if held.is_directory(parent) { parent } else { none }
+}
+
+spec fn place_of(held: Contents, path: [Name]) -> Place? {
+  held.find(try parent_of(held, path), try path.last())
+}
+
 // Returns the volume as the call leaves it, or fails with `Rejected` if the call isn't legal.
 pub fn Call.run(self, before: Volume) -> Volume {
+  claim @effect(before.contents()) == if succeeds { result.contents() } else { none }
+
   var after = before
   after.apply(@resolve(before)) catch e {
     reason = match e {
@@ -150,6 +185,9 @@ pub spec fn replay(before: Volume, calls: [Call]) -> Volume? {
 }
 
 fn outcome(call: Call, before: Volume) -> Volume? {
+  claim call.effect(before.contents())
+    == if result is some(after) { after.contents() } else { none }
+
   call.run(before) catch _ { none }
 }
 
@@ -161,6 +199,9 @@ pub proof fn replay_joined(before: Volume, first: [Call], second: [Call]) {
 }
 
 fn Call.resolve(self, on: Volume) -> Operation {
+  claim @effect(on.contents()) == if succeeds { on.contents_after(result) } else { none }
+  claim if succeeds { on.has_operands(result) }
+
   match self {
     :create(path) => :create(new_entry(on, path))
     :mkdir(path) => :mkdir(new_entry(on, path))
@@ -174,8 +215,14 @@ fn Call.resolve(self, on: Volume) -> Operation {
 }
 
 fn look_up(on: Volume, path: [Name]) -> Inode {
+  claim inode_of(on.contents(), path) == if succeeds { result } else { none }
+  claim if succeeds { on.kind(result) != layout.free_kind }
+
   var inode: Inode = root
   for at, name in path {
+    invariant inode_of(on.contents(), path[..at]) == inode and on.kind(inode) != layout.free_kind
+
+    proof missing_start(on.contents(), path, at + 1)
     if not on.is_directory(inode) { fail not_directory(path[..at]) }
     inode = on.inode_in(on.find_entry(inode, name) else fail missing(path[..=at]))
   }
@@ -183,7 +230,17 @@ fn look_up(on: Volume, path: [Name]) -> Inode {
   inode
 }
 
+proof fn missing_start(held: Contents, path: [Name], size: Int) {
+  require 0 <= size <= path.size
+  claim if inode_of(held, path[..size]) is none { inode_of(held, path) is none }
+
+  if size < path.size { missing_start(held, path[..path.size - 1], size) }
+}
+
 fn new_entry(on: Volume, path: [Name]) -> NewEntry {
+  claim parent_of(on.contents(), path) == if succeeds { result.directory } else { none }
+  claim if succeeds { path.last() == result.name }
+
   name = path.last() else fail Rejected { reason: "the root can't be made, moved or removed" }
   parent = path[..path.size - 1]
   directory = look_up(on, parent)
@@ -192,6 +249,11 @@ fn new_entry(on: Volume, path: [Name]) -> NewEntry {
 }
 
 fn old_entry(on: Volume, path: [Name]) -> Address {
+  claim succeeds == (place_of(on.contents(), path) is not none)
+  claim if succeeds {
+    on.place_at(result) == place_of(on.contents(), path) and on.has_entry(result)
+  }
+
   NewEntry { directory, name } = new_entry(on, path)
   on.find_entry(directory, name) else fail missing(path)
 }

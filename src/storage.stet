@@ -93,6 +93,50 @@ pub spec fn has_no_litter(bytes: Image) -> Bool {
   }
 }
 
+pub proof fn contents_decide_the_bytes(one: Image, other: Image) {
+  require is_in_step(one), is_in_step(other), contents_of(one) == contents_of(other)
+  claim one == other
+
+  held = contents_of(one)
+  prove every at in [inode_bitmap, block_bitmap, block_bitmap + 1] { one[at] == other[at] } by {
+    prove every item in 0..inode_count {
+      is_marked(one, inode_bitmap, item) == is_marked(other, inode_bitmap, item)
+    }
+
+    prove every item in 0..block_count {
+      is_marked(one, block_bitmap, item) == is_marked(other, block_bitmap, item)
+    }
+
+    prove every bit in 0..8 { has_bit(one[at], bit) == has_bit(other[at], bit) } by {
+      item = 7 - bit + 8 * Int(at == block_bitmap + 1)
+      prove is_marked(one, at - at % block_size, item)
+        == is_marked(other, at - at % block_size, item)
+    }
+
+    bits_decide_a_byte(one[at], other[at])
+  }
+
+  prove every at in inode_table..first_data_block * block_size { one[at] == other[at] } by {
+    prove node_in(one, (at - inode_table) / inode_size)
+      == held.nodes[(at - inode_table) / inode_size]
+  }
+
+  prove every at in first_data_block * block_size..volume_size { one[at] == other[at] } by {
+    prove every inode in 0..inode_count {
+      if held.nodes[inode].has_block(at / block_size) { one[at] == other[at] }
+    } by {
+      place = inode * slot_count + at % block_size / entry_size
+      prove entry_in(one, place) == held.entries[place]
+        and entry_in(other, place) == held.entries[place]
+    }
+  }
+}
+
+proof fn bits_decide_a_byte(one: u8, other: u8) {
+  require every bit in 0..8 { has_bit(one, bit) == has_bit(other, bit) }
+  claim one == other
+}
+
 // Returns the place that's stored at an address.
 pub spec fn place_at(held: Contents, address: Int) -> Place? {
   opaque

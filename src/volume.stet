@@ -23,6 +23,14 @@ pub inline spec fn Volume.place_at(self, entry: Int) -> layout.Place? {
   storage.place_at(@contents(), entry)
 }
 
+// So a claim about what a volume holds is one about every byte of it.
+pub proof fn contents_decide_the_bytes(one: Volume, other: Volume) {
+  require one.contents() == other.contents()
+  claim one.bytes == other.bytes
+
+  storage.contents_decide_the_bytes(one.bytes, other.bytes)
+}
+
 // An entry that's yet to be made.
 pub data NewEntry { directory: Inode, name: Name }
 
@@ -144,7 +152,7 @@ pub fn Volume.removal_of(self, entry: Address) -> Operation {
 }
 
 // Whether an operation's inodes and entries are in use, as they are once a path has been looked up.
-fn Volume.has_operands(self, operation: Operation) -> Bool {
+pub fn Volume.has_operands(self, operation: Operation) -> Bool {
   match operation {
     :create(new) | :mkdir(new) => @is_directory(new.directory)
     :append(inode, _) | :truncate(inode) => @kind(inode) != free_kind
@@ -193,6 +201,8 @@ spec fn Volume.does(self, before: Volume, is_done: Bool, expected: Contents?) ->
 // Each operation makes all of its checks before its first write.
 pub fn Volume.apply(edit self, operation: Operation) {
   require @has_operands(operation)
+  claim never panics
+  claim terminates
   claim if fails { @bytes == old @bytes }
   claim (old self).contents_after(operation) == if succeeds { @contents() } else { none }
 
@@ -355,7 +365,10 @@ fn Volume.is_within(self, directory: Inode, ancestor: Inode) -> Bool {
   spec var passed: u8 = 0
   while at != ancestor and at != root {
     invariant @is_directory(at) and @contents().is_within(directory, at)
-    invariant not has_bit(passed, ancestor) and (at == directory or has_bit(passed, directory))
+    decreases u8.max_value() - passed
+    invariant not has_bit(passed, root)
+      and not has_bit(passed, ancestor)
+      and (at == directory or has_bit(passed, directory))
     invariant every inode in 0..inode_count {
       if has_bit(passed, inode) {
         @contents().is_directory(inode)
@@ -363,6 +376,8 @@ fn Volume.is_within(self, directory: Inode, ancestor: Inode) -> Bool {
       }
     }
 
+    prove if has_bit(passed, at) { @contents().has_parents(passed) }
+    prove not has_bit(passed, at)
     spec passed |= u8(1) << at
     at = @parent(at)
   }
