@@ -17,22 +17,22 @@ pub fn item_at(set: u64, index: Size) -> Item {
   rest.trailing_zeros()
 }
 
-// Tests the items from the lowest up, and stops at the first that passes.
-pub inline fn any_item(set: u64, passes: fn(Item) -> Bool) -> Bool {
-  var rest = set
-  while rest != 0 {
-    if passes(rest.trailing_zeros()) { return true }
-    rest &= rest - 1
-  }
+// The items that a loop has yet to visit, from the lowest up.
+pub type Items { pub readonly left: u64 }
 
-  false
+pub inline fn items(set: u64) -> Items { Items { left: set } }
+
+pub Items is Iterator {
+  inline fn next(edit self) -> Item? {
+    if @left == 0 { return none }
+    item = @left.trailing_zeros()
+    @left &= @left - 1
+    item
+  }
 }
 
 pub inline fn each_item(set: u64, visit: fn(Item)) {
-  _ = any_item(set, item => {
-    visit(item)
-    false
-  })
+  for item in items(set) { visit(item) }
 }
 
 test "a set's items are visited in order" (set: u64) {

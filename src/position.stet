@@ -4,7 +4,7 @@
 // It has no names or letters, since neither affects where anything is put. A new entry is taken to
 // get the name that the goal has in its slot, if that name is free, and a new block the goal's
 // letter. Any answer can be relabeled to do that, so no length is missed.
-import ./bits { any_item, each_item, has }
+import ./bits { each_item, has }
 import ./layout {
   Block, Inode, Place, block_at, blocks_per_file, entry_at, first_name_slot, inode_count, root,
   slot_count,
@@ -88,7 +88,7 @@ inline fn Shape.add_block(edit self, inode: Inode, block: Block) {
 }
 
 // Returns the lowest free slot of each directory that has one.
-fn Shape.next_places(self) -> Places {
+pub fn Shape.next_places(self) -> Places {
   var next: Places = 0
   each_item(@directories, directory => {
     free = places_in(directory) & ~@names()
@@ -116,7 +116,8 @@ pub data Goal {
   waiting_for: [u8; inode_count * slot_count] = [0; inode_count * slot_count],
 }
 
-inline fn Goal.places_for(self, inode: Inode, is_tight: Bool) -> Places {
+// With no call to spare, links and renames only go where the goal has their inode.
+pub inline fn Goal.places_for(self, inode: Inode, is_tight: Bool) -> Places {
   if is_tight { @names[inode] } else { name_places }
 }
 
@@ -204,50 +205,34 @@ pub type Move =
   | remove(Place)
   | rename(Place, to: Place)
 
-// Offers each legal move, with where it leads, until one is accepted. The order decides which of
-// several shortest answers a hint comes from. If `is_tight`, there's no call to spare, so links and
-// renames only go where the goal has their inode.
-pub inline fn Position.any_move(
-  self,
-  goal: Goal,
-  is_tight: Bool,
-  accept: fn(Move, Position) -> Bool,
-) -> Bool {
-  next_places = @shape.next_places()
-  has_free_block = ~@shape.blocks != 0
-  if ~@shape.inodes() != 0 and any_item(next_places, to => {
-    accept(:create(to), @after_create(goal, to))
-      or (has_free_block and accept(:mkdir(to), @after_mkdir(goal, to)))
-  }) {
-    return true
+pub inline fn Shape.has_free_inode(self) -> Bool { ~@inodes() != 0 }
+pub inline fn Shape.has_free_block(self) -> Bool { ~@blocks != 0 }
+
+pub inline fn Shape.can_append(self, file: Inode) -> Bool {
+  @has_free_block() and @pointers_of(file) >> 4 == 0
+}
+
+// A file counts as empty, since it has no entries.
+pub inline fn Shape.is_empty(self, inode: Inode) -> Bool { @names() & places_in(inode) == 0 }
+
+pub inline fn Shape.is_inside(self, place: Place, inode: Inode) -> Bool {
+  if @is_empty(inode) {
+    directory_of(place) == inode
+  } else {
+    @is_within(directory_of(place), inode)
   }
+}
 
-  if any_item(@shape.files, file => {
-    pointers = @shape.pointers_of(file)
-    (has_free_block and pointers >> 4 == 0 and accept(:append(file), @after_append(goal, file)))
-      or (pointers != 0 and accept(:truncate(file), @after_truncate(file)))
-      or any_item(
-        next_places & goal.places_for(file, is_tight),
-        to => accept(:link(file, to), @after_link(goal, file, to)),
-      )
-  }) {
-    return true
+pub inline fn Position.after(self, goal: Goal, move: Move) -> Position {
+  match move {
+    :create(to) => @after_create(goal, to)
+    :mkdir(to) => @after_mkdir(goal, to)
+    :append(file) => @after_append(goal, file)
+    :truncate(file) => @after_truncate(file)
+    :link(file, to) => @after_link(goal, file, to)
+    :remove(from) => @after_remove(goal, from, @shape.inode_in(from))
+    :rename(from, to) => @after_rename(goal, from, @shape.inode_in(from), to)
   }
-
-  any_item(@shape.names(), from => {
-    inode = @shape.inode_in(from)
-    is_empty = @shape.names() & places_in(inode) == 0
-    if is_empty and accept(:remove(from), @after_remove(goal, from, inode)) { return true }
-    any_item(next_places & goal.places_for(inode, is_tight), to => {
-      is_inside = if is_empty {
-        directory_of(to) == inode
-      } else {
-        @shape.is_within(directory_of(to), inode)
-      }
-
-      not is_inside and accept(:rename(from, to), @after_rename(goal, from, inode, to))
-    })
-  })
 }
 
 inline fn Position.after_create(self, goal: Goal, to: Place) -> Position {
