@@ -205,6 +205,14 @@ pub type Move =
   | remove(Place)
   | rename(Place, to: Place)
 
+pub spec fn Move.new_place(self) -> Place? {
+  if self is :create(to) | :mkdir(to) | :link(_, to) | :rename(_, to) { to } else { none }
+}
+
+pub spec fn Move.old_place(self) -> Place? {
+  if self is :remove(from) | :rename(from, _) { from } else { none }
+}
+
 pub inline fn Shape.has_free_inode(self) -> Bool { ~@inodes() != 0 }
 pub inline fn Shape.has_free_block(self) -> Bool { ~@blocks != 0 }
 

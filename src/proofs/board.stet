@@ -8,6 +8,8 @@ import ../layout {
 }
 import ../position { Move }
 
+part lower_bound
+
 // An inode. A file is spoiled if it can stay, but has a block that can't.
 pub spec data Record { kind: Int = 0, first: Int = 0, second: Int = 0, is_spoiled: Bool = false }
 
@@ -329,4 +331,36 @@ pub proof fn more_moves_will_do(board: Board, fewer: Int, more: Int) {
       more_moves_will_do(board.after(move), fewer - 1, more - 1)
     }
   }
+}
+
+// A move only touches its own inode and its own places.
+pub proof fn leaves_the_rest(board: Board, move: Move) {
+  spec next = board.after(move)
+  spec subject = board.now.subject(move)
+
+  require board.is_valid(), board.now.has_room_for(move)
+
+  claim next.goal == board.goal and subject != root
+  claim every inode in 0..inode_count {
+    inode == subject
+      or (next.now.records[inode] == board.now.records[inode]
+        and next.now.links(inode) == board.now.links(inode))
+  }
+
+  claim every place in 0..place_count {
+    if move.old_place() == place {
+      board.now.spots[place].inode == subject and next.now.spots[place] == Spot {}
+    } else if move.new_place() == place {
+      board.now.spots[place] == Spot {} and next.now.spots[place].inode == subject
+    } else {
+      next.now.spots[place] == board.now.spots[place]
+    }
+  }
+
+  claim next.now.links(subject)
+    == board.now.links(subject)
+      + Int(move.new_place() is not none)
+      - Int(move.old_place() is not none)
+
+  cases move
 }
