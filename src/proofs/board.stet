@@ -8,7 +8,7 @@ import ../layout {
 }
 import ../position { Move }
 
-part lower_bound
+part lower_bound, detours
 
 // An inode. A file is spoiled if it can stay, but has a block that can't.
 pub spec data Record { kind: Int = 0, first: Int = 0, second: Int = 0, is_spoiled: Bool = false }
