@@ -8,7 +8,7 @@ import ../layout {
 }
 import ../position { Move }
 
-part lower_bound, detours
+part lower_bound, detours, head_start
 
 // An inode. A file is spoiled if it can stay, but has a block that can't.
 pub spec data Record { kind: Int = 0, first: Int = 0, second: Int = 0, is_spoiled: Bool = false }
@@ -363,4 +363,9 @@ pub proof fn leaves_the_rest(board: Board, move: Move) {
       - Int(move.old_place() is not none)
 
   cases move
+}
+
+pub proof fn one_move_more(board: Board, move: Move, moves: Int) {
+  require board.now.allows(move)
+  claim if board.after(move).can_solve(moves) { board.can_solve(moves + 1) }
 }
