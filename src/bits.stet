@@ -1,8 +1,14 @@
 // Small sets of numbers, each in one word, with item 0 in the lowest bit.
 
+part proofs/bits
+
 pub type Item = Int where 0 <= it < 64
 
-pub inline fn has(set: u64, item: Item) -> Bool { (set >> item) & 1 == 1 }
+pub inline fn has(set: u64, item: Item) -> Bool {
+  claim result == is_in(set, item)
+
+  (set >> item) & 1 == 1
+}
 
 pub inline fn set_of(passes: fn(Int) -> Bool) -> u8 {
   var set: u8 = 0
@@ -24,6 +30,12 @@ pub inline fn items(set: u64) -> Items { Items { left: set } }
 
 pub Items is Iterator {
   inline fn next(edit self) -> Item? {
+    claim every item in 0..64 {
+      is_in(old @left, item) == (is_in(@left, item) or result == item)
+    }
+
+    claim if result is some(item) { not is_in(@left, item) } else { @left == 0 }
+
     if @left == 0 { return none }
     item = @left.trailing_zeros()
     @left &= @left - 1

@@ -4,12 +4,15 @@
 // It has no names or letters, since neither affects where anything is put. A new entry is taken to
 // get the name that the goal has in its slot, if that name is free, and a new block the goal's
 // letter. Any answer can be relabeled to do that, so no length is missed.
-import ./bits { each_item, has }
+import ./bits { each_item, has, is_in }
 import ./layout {
-  Block, Inode, Place, block_at, blocks_per_file, entry_at, first_name_slot, inode_count, root,
-  slot_count,
+  Block, Inode, Place, block_at, blocks_per_file, entry_at, first_name_slot, inode_count,
+  place_count, root, block_count, file_kind, directory_kind, free_kind, BlockIndex, slot_count,
 }
+import ./proofs/board { Board, Record, Spot, Tree }
 import ./volume { Volume }
+
+part proofs/position
 
 // These are sets, with item 0 in the lowest bit.
 pub type Places = u64
@@ -51,9 +54,18 @@ fn place_of(volume: Volume, entry: layout.Address) -> Place {
 }
 
 pub fn Shape.inodes(self) -> Inodes { @files | @directories }
-pub fn Shape.names(self) -> Places { @inode_bits[0] | @inode_bits[1] | @inode_bits[2] }
+
+pub fn Shape.names(self) -> Places {
+  claim every place in 0..place_count { is_in(result, place) == (@at(place) != 0) }
+
+  @inode_bits[0] | @inode_bits[1] | @inode_bits[2]
+}
 
 pub inline fn Shape.names_of(self, inode: Inode) -> Places {
+  claim every place in 0..place_count {
+    is_in(result, place) == (inode != root and @at(place) == inode)
+  }
+
   var names = @names()
 
   // Each word is flipped where the inode has a 0.
@@ -62,6 +74,8 @@ pub inline fn Shape.names_of(self, inode: Inode) -> Places {
 }
 
 pub inline fn Shape.inode_in(self, place: Place) -> Inode {
+  claim result == @at(place)
+
   Int(
     (@inode_bits[0] >> place & 1)
       | (@inode_bits[1] >> place & 1) << 1
@@ -69,22 +83,69 @@ pub inline fn Shape.inode_in(self, place: Place) -> Inode {
   )
 }
 
-pub fn Shape.pointers_of(self, inode: Inode) -> u8 { u8.wrap(@pointers >> (8 * inode)) }
+pub fn Shape.pointers_of(self, inode: Inode) -> u8 {
+  claim result & 15 == @first(inode) and result >> 4 == @second(inode)
+
+  u8.wrap(@pointers >> (8 * inode))
+}
 
 pub inline fn Shape.blocks_of(self, inode: Inode) -> Blocks {
+  claim every block in 0..block_count {
+    is_in(result, block) == (block != 0 and (block == @first(inode) or block == @second(inode)))
+  }
+
   pointers = @pointers_of(inode)
   (u16(1) << (pointers & 15) | u16(1) << (pointers >> 4)) & ~u16(1)  // A pointer of 0 is none.
 }
 
 inline fn Shape.toggle_name(edit self, place: Place, inode: Inode) {
+  claim every other in 0..place_count { other == place or @at(other) == (old self).at(other) }
+  claim if (old self).at(place) == 0 { @at(place) == inode }
+  claim if (old self).at(place) == inode { @at(place) == 0 }
+
   for n in 0..3 { @inode_bits[n] ^= u64(inode >> n & 1) << place }
 }
 
 // Adding block 0, which stands for none, changes nothing.
 inline fn Shape.add_block(edit self, inode: Inode, block: Block) {
+  spec was = old self
+  claim if was.second(inode) == 0 {
+    (@first(inode), @second(inode))
+      == if was.first(inode) == 0 { (block, 0) } else { (was.first(inode), block) }
+  }
+
+  claim every other in 0..inode_count {
+    other == inode or (@first(other) == was.first(other) and @second(other) == was.second(other))
+  }
+
+  claim every other in 0..block_count {
+    is_in(@blocks, other) == (other == block or is_in(was.blocks, other))
+  }
+
   half = if @pointers_of(inode) == 0 { 0 } else { 4 }
   @pointers |= u64(block) << (8 * inode + half)
   @blocks |= u16(1) << block
+}
+
+inline fn Shape.clear_pointers(edit self, inode: Inode) {
+  claim every other in 0..inode_count {
+    @first(other) == (if other == inode { 0 } else { (old self).first(other) })
+      and @second(other) == if other == inode { 0 } else { (old self).second(other) }
+  }
+
+  @pointers &= ~(u64(0xff) << (8 * inode))
+}
+
+inline fn Shape.free_inode(self) -> Inode {
+  claim not is_in(@inodes(), result) and every lower in 0..result { is_in(@inodes(), lower) }
+
+  (~@inodes()).trailing_zeros()
+}
+
+inline fn Shape.free_block(self) -> Block {
+  claim not is_in(@blocks, result) and every lower in 0..result { is_in(@blocks, lower) }
+
+  (~@blocks).trailing_zeros()
 }
 
 // Returns the lowest free slot of each directory that has one.
@@ -105,7 +166,15 @@ fn Shape.is_within(self, directory: Inode, ancestor: Inode) -> Bool {
 }
 
 pub fn directory_of(place: Place) -> Inode { place / slot_count }
-pub fn places_in(directory: Inode) -> Places { (name_places & 0xff) << (slot_count * directory) }
+
+pub fn places_in(directory: Inode) -> Places {
+  claim every place in 0..place_count {
+    is_in(result, place)
+      == (place / slot_count == directory and place % slot_count >= first_name_slot)
+  }
+
+  (name_places & 0xff) << (slot_count * directory)
+}
 
 // What stays the same through a search.
 pub data Goal {
@@ -122,6 +191,8 @@ pub inline fn Goal.places_for(self, inode: Inode, is_tight: Bool) -> Places {
 }
 
 inline fn Goal.waiter_for(self, place: Place) -> Places {
+  claim every waiter in 0..place_count { is_in(result, waiter) == @waits_for(waiter, place) }
+
   u64(@waiting_for[place]) << (slot_count * directory_of(place))
 }
 
@@ -244,7 +315,7 @@ pub inline fn Position.after(self, goal: Goal, move: Move) -> Position {
 }
 
 inline fn Position.after_create(self, goal: Goal, to: Place) -> Position {
-  file: Inode = (~@shape.inodes()).trailing_zeros()
+  file = @shape.free_inode()
   var next = self
   next.shape.files |= u8(1) << file
   next.kept_inodes |= goal.shape.files & u8(1) << file
@@ -252,8 +323,7 @@ inline fn Position.after_create(self, goal: Goal, to: Place) -> Position {
 }
 
 inline fn Position.after_mkdir(self, goal: Goal, to: Place) -> Position {
-  directory: Inode = (~@shape.inodes()).trailing_zeros()
-  block: Block = (~@shape.blocks).trailing_zeros()
+  (directory, block) = (@shape.free_inode(), @shape.free_block())
   var next = self
   next.shape.directories |= u8(1) << directory
   next.shape.add_block(directory, block)
@@ -266,7 +336,7 @@ inline fn Position.after_mkdir(self, goal: Goal, to: Place) -> Position {
 }
 
 inline fn Position.after_append(self, goal: Goal, file: Inode) -> Position {
-  block: Block = (~@shape.blocks).trailing_zeros()
+  block = @shape.free_block()
   var next = self
   next.shape.add_block(file, block)
   pointers = goal.shape.pointers_of(file)
@@ -283,7 +353,7 @@ inline fn Position.after_append(self, goal: Goal, file: Inode) -> Position {
 
 inline fn Position.after_truncate(self, inode: Inode) -> Position {
   var next = self
-  next.shape.pointers &= ~(u64(0xff) << (8 * inode))
+  next.shape.clear_pointers(inode)
   next.shape.blocks &= ~@shape.blocks_of(inode)
   next.kept_blocks &= next.shape.blocks
   next.spoiled &= ~(u8(1) << inode)
