@@ -12,7 +12,7 @@ import ./layout {
 import ./proofs/board { Board, Record, Spot, Tree }
 import ./volume { Volume }
 
-part proofs/position
+part proofs/position, proofs/moves
 
 // These are sets, with item 0 in the lowest bit.
 pub type Places = u64
@@ -85,6 +85,7 @@ pub inline fn Shape.inode_in(self, place: Place) -> Inode {
 
 pub fn Shape.pointers_of(self, inode: Inode) -> u8 {
   claim result & 15 == @first(inode) and result >> 4 == @second(inode)
+  claim result == @first(inode) + 16 * @second(inode)
 
   u8.wrap(@pointers >> (8 * inode))
 }
@@ -303,40 +304,79 @@ pub inline fn Shape.is_inside(self, place: Place, inode: Inode) -> Bool {
 }
 
 pub inline fn Position.after(self, goal: Goal, move: Move) -> Position {
+  proved require @can_make(goal, move)
+  claim result.follows(self, goal, move)
+
   match move {
     :create(to) => @after_create(goal, to)
     :mkdir(to) => @after_mkdir(goal, to)
     :append(file) => @after_append(goal, file)
-    :truncate(file) => @after_truncate(file)
+    :truncate(file) => @after_truncate(goal, file)
     :link(file, to) => @after_link(goal, file, to)
-    :remove(from) => @after_remove(goal, from, @shape.inode_in(from))
-    :rename(from, to) => @after_rename(goal, from, @shape.inode_in(from), to)
+    :remove(from) => @after_remove(goal, from)
+    :rename(from, to) => @after_rename(goal, from, to)
   }
 }
 
 inline fn Position.after_create(self, goal: Goal, to: Place) -> Position {
+  proved require @can_make(goal, :create(to))
+  claim result.follows(self, goal, :create(to))
+
+  proof extra_links_after(self, goal, :create(to))
   file = @shape.free_inode()
+  prove file == @board(goal).now.subject(:create(to))
   var next = self
   next.shape.files |= u8(1) << file
   next.kept_inodes |= goal.shape.files & u8(1) << file
-  next.after_link(goal, file, to)
+  next.extra_links += u8(not has(next.kept_inodes, file))
+  proof record_changes(self, next, goal, file, Record { kind: file_kind })
+  next.add_name(goal, to, file)
+  next
 }
 
 inline fn Position.after_mkdir(self, goal: Goal, to: Place) -> Position {
+  proved require @can_make(goal, :mkdir(to))
+  claim result.follows(self, goal, :mkdir(to))
+
+  proof extra_links_after(self, goal, :mkdir(to))
   (directory, block) = (@shape.free_inode(), @shape.free_block())
+  prove directory == @board(goal).now.subject(:mkdir(to)) and block == @board(goal).now.free_block()
   var next = self
   next.shape.directories |= u8(1) << directory
   next.shape.add_block(directory, block)
   if has(goal.shape.directories, directory) and goal.shape.pointers_of(directory) == block {
     next.kept_inodes |= u8(1) << directory
     next.kept_blocks |= u16(1) << block
+  } else {
+    next.extra_links += 1
   }
 
-  next.after_link(goal, directory, to)
+  prove is_in(next.kept_inodes, directory)
+    == (goal.tree().records[directory] == Record { kind: directory_kind, first: block })
+  prove next.shape.record(directory, is_in(next.spoiled, directory))
+    == Record { kind: directory_kind, first: block }
+  prove @board(goal).now.records[directory] == Record {} and not is_in(@kept_blocks, block)
+  prove every other in 0..block_count {
+    is_in(next.kept_blocks, other)
+      == if other == block {
+        is_in(next.kept_inodes, directory)
+      } else {
+        is_in(@kept_blocks, other)
+      }
+  }
+
+  proof record_changes(self, next, goal, directory, Record { kind: directory_kind, first: block })
+  next.add_name(goal, to, directory)
+  next
 }
 
 inline fn Position.after_append(self, goal: Goal, file: Inode) -> Position {
+  proved require @can_make(goal, :append(file))
+  claim result.follows(self, goal, :append(file))
+
+  proof extra_links_after(self, goal, :append(file))
   block = @shape.free_block()
+  prove block == @board(goal).now.free_block()
   var next = self
   next.shape.add_block(file, block)
   pointers = goal.shape.pointers_of(file)
@@ -348,44 +388,61 @@ inline fn Position.after_append(self, goal: Goal, file: Inode) -> Position {
     next.kept_blocks &= ~@shape.blocks_of(file)
   }
 
+  proof record_changes(self, next, goal, file, @board(goal).after(:append(file)).now.records[file])
   next
 }
 
-inline fn Position.after_truncate(self, inode: Inode) -> Position {
+inline fn Position.after_truncate(self, _goal: Goal, file: Inode) -> Position {
+  proved require @can_make(_goal, :truncate(file))
+  claim result.follows(self, _goal, :truncate(file))
+
+  proof extra_links_after(self, _goal, :truncate(file))
   var next = self
-  next.shape.clear_pointers(inode)
-  next.shape.blocks &= ~@shape.blocks_of(inode)
-  next.kept_blocks &= next.shape.blocks
-  next.spoiled &= ~(u8(1) << inode)
+  next.remove_blocks(file)
+  proof record_changes(self, next, _goal, file, Record { kind: file_kind })
   next
 }
 
-inline fn Position.after_link(self, goal: Goal, inode: Inode, to: Place) -> Position {
+inline fn Position.after_link(self, goal: Goal, file: Inode, to: Place) -> Position {
+  proved require @can_make(goal, :link(file, to))
+  claim result.follows(self, goal, :link(file, to))
+
+  proof extra_links_after(self, goal, :link(file, to))
+  proof links_are_counted(self, goal, file)
   var next = self
-  next.extra_links += u8(@shape.names_of(inode).count_ones() >= @links_wanted(goal, inode))
-  next.add_name(goal, to, inode)
+  next.add_name(goal, to, file)
+  next.extra_links += u8(@shape.names_of(file).count_ones() >= @links_wanted(goal, file))
   next
 }
 
-inline fn Position.after_remove(self, goal: Goal, from: Place, inode: Inode) -> Position {
+inline fn Position.after_remove(self, goal: Goal, from: Place) -> Position {
+  proved require @can_make(goal, :remove(from))
+  claim result.follows(self, goal, :remove(from))
+
+  inode = @shape.inode_in(from)
+  proof extra_links_after(self, goal, :remove(from))
+  proof links_are_counted(self, goal, inode)
   links = @shape.names_of(inode).count_ones()
   var next = self
-  next.extra_links -= u8(links > @links_wanted(goal, inode))
   next.remove_name(goal, from, inode)
+  next.extra_links -= u8(links > @links_wanted(goal, inode))
   if links > 1 { return next }
+
+  spec unnamed = next
   next.shape.files &= ~(u8(1) << inode)
   next.shape.directories &= ~(u8(1) << inode)
   next.kept_inodes &= ~(u8(1) << inode)
-  next.after_truncate(inode)
+  next.remove_blocks(inode)
+  proof record_changes(unnamed, next, goal, inode, Record {})
+  next
 }
 
-inline fn Position.after_rename(
-  self,
-  goal: Goal,
-  from: Place,
-  inode: Inode,
-  to: Place,
-) -> Position {
+inline fn Position.after_rename(self, goal: Goal, from: Place, to: Place) -> Position {
+  proved require @can_make(goal, :rename(from, to))
+  claim result.follows(self, goal, :rename(from, to))
+
+  proof extra_links_after(self, goal, :rename(from, to))
+  inode = @shape.inode_in(from)
   var next = self
   next.add_name(goal, to, inode)
   next.remove_name(goal, from, inode)
@@ -396,14 +453,44 @@ inline fn Position.links_wanted(self, goal: Goal, inode: Inode) -> Int {
   if has(@kept_inodes, inode) { goal.names[inode].count_ones() } else { 0 }
 }
 
+inline fn Position.remove_blocks(edit self, inode: Inode) {
+  blocks = @shape.blocks_of(inode)
+  @shape.clear_pointers(inode)
+  @shape.blocks &= ~blocks
+  @kept_blocks &= ~blocks
+  @spoiled &= ~(u8(1) << inode)
+}
+
 inline fn Position.add_name(edit self, goal: Goal, place: Place, inode: Inode) {
+  spec before = (old self).board(goal)
+  proved require @has_right_sets(goal), before.now.spots[place] == Spot {}, inode != root
+  claim @board(goal) == before.with_name(place, inode)
+    and @has_right_sets(goal)
+    and @extra_links == old @extra_links
+
+  spec was = self
   @shape.toggle_name(place, inode)
   can_stay = has(@kept_inodes, inode) & has(@kept_inodes, directory_of(place))
   @kept_names |= u64(can_stay) << place & goal.names[inode] & ~@waiting
+  proof spot_changes(
+    was,
+    self,
+    goal,
+    place,
+    was.board(goal).with_name(place, inode).now.spots[place],
+  )
 }
 
 inline fn Position.remove_name(edit self, goal: Goal, place: Place, inode: Inode) {
+  spec before = (old self).board(goal)
+  proved require @has_right_sets(goal), before.now.spots[place].inode == inode
+  claim @board(goal) == before.with_spot(place, Spot {})
+    and @has_right_sets(goal)
+    and @extra_links == old @extra_links
+
+  spec was = self
   @shape.toggle_name(place, inode)
   @kept_names &= ~(u64(1) << place)
   @waiting &= ~goal.waiter_for(place)
+  proof spot_changes(was, self, goal, place, Spot {})
 }

@@ -88,15 +88,13 @@ pub spec fn Position.board(self, goal: Goal) -> Board {
 
 // Whether its board is valid, and its other fields follow from that.
 pub spec fn Position.is_valid(self, goal: Goal) -> Bool {
-  goal.is_valid()
-    and @board(goal).is_valid()
-    and @shape.agrees_with(@board(goal).now)
-    and @has_right_sets(goal)
-    and @extra_links == @board(goal).extra_links()
+  @board(goal).is_valid() and @has_right_sets(goal) and @extra_links == @board(goal).extra_links()
 }
 
 pub spec fn Position.has_right_sets(self, goal: Goal) -> Bool {
-  (every inode in 0..inode_count { is_in(@kept_inodes, inode) == @board(goal).keeps(inode) })
+  goal.is_valid()
+    and @shape.agrees_with(@board(goal).now)
+    and (every inode in 0..inode_count { is_in(@kept_inodes, inode) == @board(goal).keeps(inode) })
     and (every block in 0..block_count {
       is_in(@kept_blocks, block) == @board(goal).keeps_block(block)
     })
@@ -144,4 +142,13 @@ pub proof fn links_are_counted(from: Position, goal: Goal, inode: Inode) {
     )
     bits.size_is_count(goal.shape.names_of(inode), goal.tree().spots, spot => spot.inode == inode)
   }
+}
+
+pub spec fn Position.can_make(self, goal: Goal, move: Move) -> Bool {
+  @is_valid(goal) and @board(goal).now.has_room_for(move)
+}
+
+// Whether a move takes the other position's board to this one's.
+pub spec fn Position.follows(self, from: Position, goal: Goal, move: Move) -> Bool {
+  @board(goal) == from.board(goal).after(move) and @is_valid(goal)
 }
