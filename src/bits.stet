@@ -23,6 +23,17 @@ pub fn item_at(set: u64, index: Size) -> Item {
   rest.trailing_zeros()
 }
 
+// Returns a set of just the lowest item, if there is one.
+pub inline fn only_lowest(set: u64) -> u64 {
+  claim every item in 0..64 {
+    is_in(result, item) == (is_in(set, item) and every lower in 0..item { not is_in(set, lower) })
+  }
+
+  proof lowest(set)
+  prove set & (0 -% set) == if set == 0 { 0 } else { u64(1) << set.trailing_zeros() }
+  set & (0 -% set)
+}
+
 // The items that a loop has yet to visit, from the lowest up.
 pub type Items { pub readonly left: u64 }
 

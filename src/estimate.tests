@@ -63,6 +63,6 @@ test "it never counts too many when names are in each other's way" (seed: u64) {
 test "a set of directories has the places of each" {
   set = u8(each(0..256))
   var places: Places = 0
-  each_item(set, directory => { places |= position.places_in(directory) })
+  bits.each_item(set, directory => { places |= position.places_in(directory) })
   expect places_in_all(set) == places
 }

@@ -4,7 +4,7 @@
 // It has no names or letters, since neither affects where anything is put. A new entry is taken to
 // get the name that the goal has in its slot, if that name is free, and a new block the goal's
 // letter. Any answer can be relabeled to do that, so no length is missed.
-import ./bits { each_item, has, is_in }
+import ./bits { each_item, has, is_in, items }
 import ./layout {
   Block, Inode, Place, block_at, blocks_per_file, entry_at, first_name_slot, inode_count,
   place_count, root, block_count, file_kind, directory_kind, free_kind, BlockIndex, slot_count,
@@ -151,18 +151,43 @@ inline fn Shape.free_block(self) -> Block {
 
 // Returns the lowest free slot of each directory that has one.
 pub fn Shape.next_places(self) -> Places {
+  claim every place in 0..place_count { is_in(result, place) == @is_next(place) }
+
   var next: Places = 0
-  each_item(@directories, directory => {
-    free = places_in(directory) & ~@names()
-    next |= free & (0 -% free)
-  })
+  for directory in items(@directories) {
+    invariant _rest.is_within(@directories)
+    invariant every place in 0..place_count {
+      is_in(next, place) == (@is_next(place) and not is_in(_rest.left, place / slot_count))
+    }
+
+    next |= bits.only_lowest(places_in(directory) & ~@names())
+  }
 
   next
 }
 
 fn Shape.is_within(self, directory: Inode, ancestor: Inode) -> Bool {
+  proved require @is_nested(), is_in(@directories, directory)
+  claim result == @is_below(directory, ancestor)
+
   var at = directory
-  while at != ancestor and at != root { at = directory_of(@names_of(at).trailing_zeros()) }
+  spec var passed: u8 = 0
+  while at != ancestor and at != root {
+    invariant is_in(@directories, at) and @is_below(directory, at)
+    invariant @leads_up_to(passed, at)
+      and not has_bit(passed, ancestor)
+      and (at == directory or has_bit(passed, directory))
+
+    proof bits.lowest(@names_of(at))
+    proof one_step_up(self, passed, at, @names_of(at).trailing_zeros())
+    spec passed |= u8(1) << at
+    at = directory_of(@names_of(at).trailing_zeros())
+  }
+
+  prove at == ancestor
+    or (@has_parents(passed | 1)
+      and has_bit(passed | 1, directory)
+      and not has_bit(passed | 1, ancestor))
   at == ancestor
 }
 
@@ -188,6 +213,12 @@ pub data Goal {
 
 // With no call to spare, links and renames only go where the goal has their inode.
 pub inline fn Goal.places_for(self, inode: Inode, is_tight: Bool) -> Places {
+  claim if not is_tight {
+    every place in 0..place_count {
+      is_in(result, place) == (place % slot_count >= first_name_slot)
+    }
+  }
+
   if is_tight { @names[inode] } else { name_places }
 }
 
@@ -262,8 +293,16 @@ fn Position.compare_inode(edit self, from: Volume, to: Volume, goal: Goal, inode
 
 // Returns the places that can't get their right names while these entries stay.
 pub inline fn Position.blocked_by(self, goal: Goal, entries: Places) -> Places {
+  proved require goal.is_valid()
+  claim @blocks_only(goal, entries, result)
+
   var blocked = entries
-  each_item(entries, place => { blocked |= @waiting & goal.waiter_for(place) })
+  for place in items(entries) {
+    invariant @blocks_only(goal, entries, blocked) and _rest.is_within(entries)
+
+    blocked |= @waiting & goal.waiter_for(place)
+  }
+
   blocked
 }
 
@@ -296,6 +335,10 @@ pub inline fn Shape.can_append(self, file: Inode) -> Bool {
 pub inline fn Shape.is_empty(self, inode: Inode) -> Bool { @names() & places_in(inode) == 0 }
 
 pub inline fn Shape.is_inside(self, place: Place, inode: Inode) -> Bool {
+  proved require @is_nested(), is_in(@directories, directory_of(place))
+  claim result == @is_below(directory_of(place), inode)
+
+  proof if @is_empty(inode) { nothing_is_below(self, directory_of(place), inode) }
   if @is_empty(inode) {
     directory_of(place) == inode
   } else {
@@ -355,6 +398,10 @@ inline fn Position.after_mkdir(self, goal: Goal, to: Place) -> Position {
     == (goal.tree().records[directory] == Record { kind: directory_kind, first: block })
   prove next.shape.record(directory, is_in(next.spoiled, directory))
     == Record { kind: directory_kind, first: block }
+  prove every other in 0..inode_count {
+    other == directory or is_in(next.kept_inodes, other) == @board(goal).keeps(other)
+  }
+
   prove @board(goal).now.records[directory] == Record {} and not is_in(@kept_blocks, block)
   prove every other in 0..block_count {
     is_in(next.kept_blocks, other)

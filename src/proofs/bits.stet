@@ -78,3 +78,19 @@ proof fn size_without(set: u64, item: Item) {
 
   cases item
 }
+
+pub proof fn size_in_parts(set: u64, part: u64) {
+  claim set.count_ones() == (set & part).count_ones() + (set & ~part).count_ones()
+}
+
+pub proof fn same_items(one: u64, other: u64) {
+  require every item in 0..64 { is_in(one, item) == is_in(other, item) }
+  claim one == other
+
+  lowest(one & ~other)
+  lowest(other & ~one)
+}
+
+pub spec fn Items.is_within(self, set: u64) -> Bool {
+  every item in 0..64 { is_in(set, item) or not is_in(@left, item) }
+}

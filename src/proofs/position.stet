@@ -152,3 +152,130 @@ pub spec fn Position.can_make(self, goal: Goal, move: Move) -> Bool {
 pub spec fn Position.follows(self, from: Position, goal: Goal, move: Move) -> Bool {
   @board(goal) == from.board(goal).after(move) and @is_valid(goal)
 }
+
+// Whether each of the blocked places is one of the entries, or is held up by one.
+pub spec fn Position.blocks_only(self, goal: Goal, entries: Places, blocked: Places) -> Bool {
+  every place in 0..place_count {
+    if is_in(blocked, place) {
+      is_in(entries, place) or any holder in 0..place_count {
+        is_in(entries, holder) and @spot(goal, holder).holds_up == place
+      }
+    }
+  }
+}
+
+pub spec fn Shape.is_next(self, place: Place) -> Bool {
+  is_in(@directories, place / slot_count)
+    and place % slot_count >= first_name_slot
+    and @at(place) == 0
+    and every lower in 0..place {
+      lower / slot_count != place / slot_count
+        or lower % slot_count < first_name_slot
+        or @at(lower) != 0
+    }
+}
+
+pub spec fn Shape.is_below(self, directory: Int, ancestor: Int) -> Bool {
+  every set: u8 {
+    if has_bit(set, directory) and @has_parents(set) { has_bit(set, ancestor) }
+  }
+}
+
+pub spec fn Shape.has_parents(self, set: u8) -> Bool {
+  (every inode in 0..inode_count {
+    if has_bit(set, inode) { is_in(@directories, inode) }
+  })
+    and every place in 0..place_count {
+      if @at(place) != 0 and has_bit(set, @at(place)) { has_bit(set, place / slot_count) }
+    }
+}
+
+// The same, except that one parent needn't be in the set yet.
+spec fn Shape.leads_up_to(self, set: u8, top: Int) -> Bool {
+  (every inode in 0..inode_count {
+    if has_bit(set, inode) { is_in(@directories, inode) }
+  })
+    and every place in 0..place_count {
+      if @at(place) != 0 and has_bit(set, @at(place)) {
+        place / slot_count == top or has_bit(set, place / slot_count)
+      }
+    }
+}
+
+// Whether every name is in a directory, and each directory but the root has exactly one.
+pub spec fn Shape.is_nested(self) -> Bool {
+  (every inode in 1..inode_count {
+    if is_in(@directories, inode) {
+      any place in 0..place_count { @at(place) == inode }
+    }
+  })
+    and every place in 0..place_count {
+      if @at(place) != 0 {
+        place % slot_count >= first_name_slot
+          and is_in(@directories, place / slot_count)
+          and every other in 0..place_count {
+            other == place or @at(other) != @at(place) or not is_in(@directories, @at(place))
+          }
+      }
+    }
+}
+
+proof fn one_step_up(shape: Shape, passed: u8, top: Inode, name: Place) {
+  require shape.is_nested(),
+    shape.leads_up_to(passed, top),
+    is_in(shape.directories, top),
+    top != root,
+    shape.at(name) == top
+  claim shape.leads_up_to(passed | u8(1) << top, name / slot_count)
+
+  prove every inode in 0..inode_count {
+    has_bit(passed | u8(1) << top, inode) == (inode == top or has_bit(passed, inode))
+  }
+}
+
+proof fn nothing_is_below(shape: Shape, directory: Inode, empty: Inode) {
+  require shape.is_nested(), is_in(shape.directories, directory), shape.is_empty(empty)
+  claim shape.is_below(directory, empty) == (directory == empty)
+
+  others = shape.directories & ~(u8(1) << empty)
+  prove every inode in 0..inode_count {
+    has_bit(others, inode) == (inode != empty and is_in(shape.directories, inode))
+  }
+
+  prove every place in 0..place_count { place / slot_count != empty or shape.at(place) == 0 } by {
+    prove not is_in(shape.names() & places_in(empty), place)
+  }
+
+  prove shape.has_parents(others)
+}
+
+// The shape answers the search's questions as its board would.
+pub proof fn shape_reads_alike(from: Position, goal: Goal) {
+  spec shape = from.shape
+  spec now = from.board(goal).now
+
+  require from.is_valid(goal)
+
+  claim shape.has_free_inode() == (now.free_inode() is not none)
+  claim shape.has_free_block() == (now.free_block() is not none)
+  claim every place in 0..place_count { shape.is_next(place) == now.is_next(place) }
+  claim every inode in 0..inode_count { shape.is_empty(inode) == now.is_empty(inode) } by {
+    bits.lowest(from.shape.names() & places_in(inode))
+    prove every place in 0..place_count {
+      is_in(from.shape.names() & places_in(inode), place)
+        == (place / slot_count == inode and from.board(goal).now.spots[place].inode != 0)
+    }
+  }
+
+  claim shape.is_nested() and every set: u8 { now.has_parents(set) == shape.has_parents(set) }
+
+  bits.lowest(~from.shape.inodes())
+  bits.lowest(~from.shape.blocks)
+  prove every inode in 0..inode_count {
+    is_in(~from.shape.inodes(), inode) == (from.board(goal).now.records[inode].kind == free_kind)
+  }
+
+  prove every block in 0..block_count {
+    is_in(~from.shape.blocks, block) == not from.board(goal).now.uses_block(block)
+  }
+}
