@@ -122,20 +122,20 @@ pub spec fn Call.effect(self, held: Contents) -> Contents? {
   }
 }
 
-spec fn inode_of(held: Contents, path: [Name]) -> Inode? {
+pub spec fn inode_of(held: Contents, path: [Name]) -> Inode? {
   name = path.last() else return root
   directory = try inode_of(held, path[..path.size - 1])
   if not held.is_directory(directory) { return none }
   Inode.of(held.entries[try held.find(directory, name)].inode)
 }
 
-spec fn parent_of(held: Contents, path: [Name]) -> Inode? {
+pub spec fn parent_of(held: Contents, path: [Name]) -> Inode? {
   if path.is_empty() { return none }
   parent = try inode_of(held, path[..path.size - 1])
   if held.is_directory(parent) { parent } else { none }
 }
 
-spec fn place_of(held: Contents, path: [Name]) -> Place? {
+pub spec fn place_of(held: Contents, path: [Name]) -> Place? {
   held.find(try parent_of(held, path), try path.last())
 }
 
@@ -196,6 +196,11 @@ pub proof fn replay_joined(before: Volume, first: [Call], second: [Call]) {
     == if replay(before, first) is some(middle) { replay(middle, second) } else { none }
 
   if not second.is_empty() { replay_joined(before, first, second[..second.size - 1]) }
+}
+
+pub proof fn replay_of_one(before: Volume, call: Call, after: Volume) {
+  require replay(before, [call]) == after
+  claim call.effect(before.contents()) == after.contents()
 }
 
 fn Call.resolve(self, on: Volume) -> Operation {

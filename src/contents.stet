@@ -28,6 +28,12 @@ pub spec fn Node.has_block(self, block: Int) -> Bool {
   block != 0 and (@first == block or @second == block)
 }
 
+// Whether another inode starts with this one's blocks and letters.
+pub spec fn Node.is_start_of(self, other: Node) -> Bool {
+  (@first == 0 or (@first == other.first and @first_letter == other.first_letter))
+    and (@second == 0 or (@second == other.second and @second_letter == other.second_letter))
+}
+
 pub spec fn Contents.is_file(self, inode: Int) -> Bool {
   0 <= inode < inode_count and @nodes[inode].kind == file_kind
 }
@@ -39,6 +45,20 @@ pub spec fn Contents.is_directory(self, inode: Int) -> Bool {
 // Whether a place has an entry other than . and ..
 pub spec fn Contents.is_named(self, place: Int) -> Bool {
   0 <= place < place_count and place % slot_count >= first_name_slot and @entries[place].name != 0
+}
+
+// Returns 0 unless the place has a name, which never leads to the root.
+pub spec fn Contents.named_inode(self, place: Int) -> Int {
+  if @is_named(place) { @entries[place].inode } else { 0 }
+}
+
+// Whether an entry has the name that another volume has in another slot of that directory.
+pub spec fn Contents.has_name_for(self, holder: Int, other: Contents, place: Int) -> Bool {
+  @is_named(holder)
+    and other.is_named(place)
+    and place != holder
+    and place / slot_count == holder / slot_count
+    and @entries[holder].name == other.entries[place].name
 }
 
 pub spec fn Contents.parent(self, directory: Inode) -> Int {

@@ -94,3 +94,18 @@ pub proof fn same_items(one: u64, other: u64) {
 pub spec fn Items.is_within(self, set: u64) -> Bool {
   every item in 0..64 { is_in(set, item) or not is_in(@left, item) }
 }
+
+pub spec fn set_where(passes: fn(Int) -> Bool) -> u8 {
+  opaque
+
+  claim every item in 0..8 { has_bit(result, item) == passes(item) }
+
+  var set: u8 = 0
+  for next in 0..8 {
+    invariant every item in 0..8 { has_bit(set, item) == (item < next and passes(item)) }
+
+    if passes(next) { set |= u8(1) << next }
+  }
+
+  set
+}

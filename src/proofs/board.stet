@@ -2,13 +2,17 @@
 //
 // The proof that an answer is the shortest goes through it. Any calls that reach the goal give as
 // many moves that solve the board (relabeling.stet), and the search misses no such moves.
+import ../bits
+import ../calls { Call }
+import ../contents { Contents, Node }
 import ../layout {
-  Block, Inode, Place, block_count, directory_kind, file_kind, first_data_block, first_name_slot,
-  free_kind, inode_count, place_count, root, slot_count,
+  Block, Inode, Name, Place, block_count, directory_kind, file_kind, first_data_block,
+  first_name_slot, free_kind, inode_count, place_count, root, slot_count,
 }
 import ../position { Move }
+import ../volume { Volume }
 
-part lower_bound, detours, head_start
+part lower_bound, detours, head_start, relabeling
 
 // An inode. A file is spoiled if it can stay, but has a block that can't.
 pub spec data Record { kind: Int = 0, first: Int = 0, second: Int = 0, is_spoiled: Bool = false }

@@ -118,28 +118,9 @@ spec fn share_no_inode(from: Position, entries: Places, others: Places) -> Bool 
 }
 
 spec fn inodes_in(from: Position, entries: Places) -> u8 {
-  opaque
-
-  claim every inode in 0..inode_count {
-    has_bit(result, inode)
-      == any place in 0..place_count { is_in(entries, place) and from.shape.at(place) == inode }
-  }
-
-  var inodes: u8 = 0
-  for next in 0..inode_count {
-    invariant every inode in 0..inode_count {
-      has_bit(inodes, inode)
-        == (inode < next and any place in 0..place_count {
-          is_in(entries, place) and from.shape.at(place) == inode
-        })
-    }
-
-    if any place in 0..place_count { is_in(entries, place) and from.shape.at(place) == next } {
-      inodes |= u8(1) << next
-    }
-  }
-
-  inodes
+  bits.set_where(inode => any place in 0..place_count {
+    is_in(entries, place) and from.shape.at(place) == inode
+  })
 }
 
 // An inode that has no more wrong names than it lacks right ones has no extra link.
