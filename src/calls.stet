@@ -184,6 +184,11 @@ pub spec fn replay(before: Volume, calls: [Call]) -> Volume? {
   outcome(last, try replay(before, calls[..calls.size - 1]))
 }
 
+// Whether any legal calls, with any paths and letters, do it in at most this many.
+pub spec fn can_be_done(before: Volume, after: Volume, count: Int) -> Bool {
+  any calls: List<Call> { calls.size <= count and replay(before, calls) == after }
+}
+
 fn outcome(call: Call, before: Volume) -> Volume? {
   claim call.effect(before.contents())
     == if result is some(after) { after.contents() } else { none }

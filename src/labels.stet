@@ -1,5 +1,5 @@
 // Gives the search's moves their names and letters.
-import ./layout { Address, Letter, Name, Place, block_of, entry_at, slot_count }
+import ./layout { Address, Letter, Name, Place, block_of, entry_at }
 import ./position { Move, directory_of }
 import ./volume { NewEntry, Operation, Volume }
 
@@ -10,17 +10,13 @@ pub fn operation_for(move: Move, on: Volume, goal: Volume) -> Operation {
     :append(file) => :append(file, best_letter(on, goal))
     :truncate(file) => :truncate(file)
     :link(file, to) => :link(file, new_entry(on, goal, to))
-    :remove(from) => on.removal_of(address_of(on, from))
-    :rename(from, to) => :rename(address_of(on, from), new_entry(on, goal, to))
+    :remove(from) => on.removal_of(on.entry_in(from))
+    :rename(from, to) => :rename(on.entry_in(from), new_entry(on, goal, to))
   }
 }
 
-fn address_of(on: Volume, place: Place) -> Address {
-  entry_at(on.block(directory_of(place)), place % slot_count)
-}
-
 fn new_entry(on: Volume, goal: Volume, place: Place) -> NewEntry {
-  NewEntry { directory: directory_of(place), name: best_name(on, goal, address_of(on, place)) }
+  NewEntry { directory: directory_of(place), name: best_name(on, goal, on.entry_in(place)) }
 }
 
 // An entry that stays needs the name that the goal has in its slot, and that name is as good as any

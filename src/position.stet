@@ -5,6 +5,7 @@
 // get the name that the goal has in its slot, if that name is free, and a new block the goal's
 // letter. Any answer can be relabeled to do that, so no length is missed.
 import ./bits { each_item, has, is_in, items }
+import ./contents { Contents, Node }
 import ./layout {
   Block, Inode, Place, block_at, blocks_per_file, entry_at, first_name_slot, inode_count,
   place_count, root, block_count, file_kind, directory_kind, free_kind, BlockIndex, slot_count,
@@ -12,7 +13,7 @@ import ./layout {
 import ./proofs/board { Board, Record, Spot, Tree }
 import ./volume { Volume }
 
-part proofs/position, proofs/moves
+part proofs/position, proofs/moves, proofs/compare
 
 // These are sets, with item 0 in the lowest bit.
 pub type Places = u64
@@ -38,19 +39,72 @@ pub data Shape {
 }
 
 fn Shape.of(volume: Volume) -> Shape {
+  claim result.shows(volume.contents())
+
   var shape = Shape {}
+  proof nothing_is_in_use(shape)
   for inode in 0..inode_count {
-    shape.files |= u8(volume.is_file(inode)) << inode
-    shape.directories |= u8(volume.is_directory(inode)) << inode
-    for index in 0..blocks_per_file { shape.add_block(inode, volume.block(inode, index)) }
+    invariant shape.shows_inodes(volume.contents(), inode)
+      and every place in 0..place_count { shape.at(place) == 0 }
+
+    shape.add_inode(volume, inode)
   }
 
-  volume.each_entry(entry => shape.toggle_name(place_of(volume, entry), volume.inode_in(entry)))
+  directories = shape.directories
+  for directory in items(directories) {
+    invariant shape.shows_inodes(volume.contents(), inode_count) and _rest.is_within(directories)
+    invariant every place in 0..place_count {
+      shape.at(place)
+        == if is_in(_rest.left, place / slot_count) {
+          0
+        } else {
+          volume.contents().named_inode(place)
+        }
+    }
+
+    shape.add_names(volume, directory)
+  }
+
   shape
 }
 
-fn place_of(volume: Volume, entry: layout.Address) -> Place {
-  volume.directory_of(entry) * slot_count + entry % layout.block_size / layout.entry_size
+// A free slot has inode 0, so adding it changes nothing.
+inline fn Shape.add_names(edit self, volume: Volume, directory: Inode) {
+  spec was = old self
+  proved require volume.is_directory(directory),
+    every place in 0..place_count { place / slot_count != directory or @at(place) == 0 }
+  claim self == Shape { ..was, inode_bits: @inode_bits }
+  claim every place in 0..place_count {
+    @at(place)
+      == if place / slot_count == directory {
+        volume.contents().named_inode(place)
+      } else {
+        was.at(place)
+      }
+  }
+
+  for name in directory * slot_count + first_name_slot..directory * slot_count + slot_count {
+    invariant every place in 0..place_count {
+      @at(place)
+        == if place / slot_count == directory and place < name {
+          volume.contents().named_inode(place)
+        } else {
+          (old self).at(place)
+        }
+    }
+
+    @toggle_name(name, volume.inode_in(volume.entry_in(name)))
+  }
+}
+
+inline fn Shape.add_inode(edit self, volume: Volume, inode: Inode) {
+  proved require @shows_inodes(volume.contents(), inode)
+  claim @shows_inodes(volume.contents(), inode + 1) and @inode_bits == old @inode_bits
+
+  @files |= u8(volume.is_file(inode)) << inode
+  @directories |= u8(volume.is_directory(inode)) << inode
+  @add_block(inode, volume.block(inode, 0))
+  @add_block(inode, volume.block(inode, 1))
 }
 
 pub fn Shape.inodes(self) -> Inodes { @files | @directories }
@@ -249,27 +303,53 @@ pub type Position {
 
 // Returns where a search starts, and what it's for.
 pub fn compare(from: Volume, to: Volume) -> (Position, Goal) {
-  var position = Position { shape: Shape.of(from) }
-  var goal = Goal { shape: Shape.of(to) }
-  for inode in 0..inode_count { goal.names[inode] = goal.shape.names_of(inode) }
-  each_item(position.shape.inodes(), inode => position.compare_inode(from, to, goal, inode))
-  from.each_entry(entry => {
-    place = place_of(from, entry)
-    if not has(position.kept_inodes, directory_of(place)) { return }
-    wanted = place_of(to, to.find_entry(directory_of(place), from.bytes[entry]) else return)
-    inode = from.inode_in(entry)
-    if wanted != place {
-      position.waiting |= u64(1) << wanted
-      goal.waiting_for[place] = u8(1) << (wanted % slot_count)
-    } else if inode == to.inode_in(entry) and has(position.kept_inodes, inode) {
-      position.kept_names |= u64(1) << place
-    }
-  })
+  claim result.0.is_valid(result.1)
+    and result.0.board(result.1).tracks(from.contents(), to.contents())
 
+  spec held = from.contents()
+  spec end = to.contents()
+  var position = Position { shape: Shape.of(from) }, goal = Goal.of(to)
+  for inode in 0..inode_count {
+    invariant position.has_compared_inodes(held, end, goal.shape, inode)
+    invariant position.shape.shows(held) and position.kept_names == 0 and position.waiting == 0
+
+    position.compare_inode(from, to, goal, inode)
+  }
+
+  proof nothing_waits(goal)
+  names = position.shape.names()
+  for place in items(names) {
+    invariant position.has_compared_names(held, end, goal, _rest.left) and _rest.is_within(names)
+    invariant position.has_compared_inodes(held, end, goal.shape, inode_count)
+    invariant position.shape.shows(held) and goal.shape.shows(end) and goal.has_its_names()
+
+    position.compare_name(from, to, edit goal, place)
+  }
+
+  proof comparison_is_right(position, goal, held, end)
   (position, goal)
 }
 
-fn Position.compare_inode(edit self, from: Volume, to: Volume, goal: Goal, inode: Inode) {
+inline fn Goal.of(volume: Volume) -> Goal {
+  claim result.shape.shows(volume.contents()) and result.has_its_names()
+  claim every holder in 0..place_count { result.waiting_for[holder] == 0 }
+
+  var goal = Goal { shape: Shape.of(volume) }
+  for inode in 0..inode_count { goal.names[inode] = goal.shape.names_of(inode) }
+  goal
+}
+
+inline fn Position.compare_inode(edit self, from: Volume, to: Volume, goal: Goal, inode: Inode) {
+  spec held = from.contents()
+  spec end = to.contents()
+  proved require @shape.shows(held),
+    goal.has_its_names(),
+    @has_compared_inodes(held, end, goal.shape, inode)
+  claim @has_compared_inodes(held, end, goal.shape, inode + 1)
+  claim @shape == old @shape and @kept_names == old @kept_names and @waiting == old @waiting
+
+  proof bits.lowest(@shape.names_of(inode))
+  if from.kind(inode) == free_kind { return }
   links = @shape.names_of(inode).count_ones()
   if from.kind(inode) != to.kind(inode)
       or (from.is_directory(inode) and from.block(inode) != to.block(inode)) {
@@ -279,16 +359,84 @@ fn Position.compare_inode(edit self, from: Volume, to: Volume, goal: Goal, inode
 
   @kept_inodes |= u8(1) << inode
   @extra_links += u8(max(links - goal.names[inode].count_ones(), 0))
-  for index in 0..blocks_per_file {
-    block = from.block(inode, index)
-    at = block_at(block)
-    if block != 0 and (block != to.block(inode, index) or from.bytes[at] != to.bytes[at]) {
-      @spoiled |= u8(1) << inode
-      return
+  if has_right_blocks(from, to, inode) {
+    @kept_blocks |= @shape.blocks_of(inode)
+  } else {
+    @spoiled |= u8(1) << inode
+  }
+}
+
+inline fn has_right_blocks(from: Volume, to: Volume, inode: Inode) -> Bool {
+  proved require can_stay(from.contents(), to.contents(), inode)
+  claim result == is_intact(from.contents(), to.contents(), inode)
+
+  proof if from.is_directory(inode) {
+    volume.slot_is_stored(from, inode, 0)
+    volume.slot_is_stored(to, inode, 0)
+  }
+
+  has_right_block(from, to, inode, 0) and has_right_block(from, to, inode, 1)
+}
+
+inline fn has_right_block(from: Volume, to: Volume, inode: Inode, index: BlockIndex) -> Bool {
+  block = from.block(inode, index)
+  at = block_at(block)
+  block == 0 or (block == to.block(inode, index) and from.bytes[at] == to.bytes[at])
+}
+
+inline fn Position.compare_name(
+  edit self,
+  from: Volume,
+  to: Volume,
+  edit goal: Goal,
+  place: Place,
+) {
+  spec held = from.contents()
+  spec end = to.contents()
+  spec was = old self
+  proved require held.is_named(place),
+    every inode in 0..inode_count { is_in(@kept_inodes, inode) == can_stay(held, end, inode) }
+  proved require every waiter in 0..place_count { not goal.waits_for(waiter, place) }
+  claim self == Position { ..was, kept_names: @kept_names, waiting: @waiting }
+    and goal.shape == old goal.shape
+    and goal.names == old goal.names
+  claim every other in 0..place_count {
+    is_in(@kept_names, other)
+      == (is_in(was.kept_names, other) or (other == place and is_right(held, end, place)))
+  }
+
+  claim every waiter in 0..place_count {
+    is_new = can_stay(held, end, place / slot_count) and held.has_name_for(place, end, waiter)
+    is_in(@waiting, waiter) == (is_in(was.waiting, waiter) or is_new)
+      and every holder in 0..place_count {
+        goal.waits_for(waiter, holder)
+          == if holder == place { is_new } else { (old goal).waits_for(waiter, holder) }
+      }
+  }
+
+  if not has(@kept_inodes, directory_of(place)) { return }
+  entry = from.entry_in(place)
+  wanted = to.find_place(directory_of(place), from.bytes[entry]) else return
+  inode = from.inode_in(entry)
+  if wanted != place {
+    @waiting |= u64(1) << wanted
+    goal.set_waiter(place, wanted)
+  } else if inode == to.inode_in(to.entry_in(place)) and has(@kept_inodes, inode) {
+    @kept_names |= u64(1) << place
+  }
+}
+
+inline fn Goal.set_waiter(edit self, place: Place, waiter: Place) {
+  proved require waiter / slot_count == place / slot_count
+  claim every other in 0..place_count { @waits_for(other, place) == (other == waiter) }
+  claim every other in 0..place_count {
+    every holder in 0..place_count {
+      holder == place or @waits_for(other, holder) == (old self).waits_for(other, holder)
     }
   }
 
-  @kept_blocks |= @shape.blocks_of(inode)
+  @waiting_for[place] = u8(1) << (waiter % slot_count)
+  prove u64(@waiting_for[place]) << (place / slot_count * slot_count) == u64(1) << waiter
 }
 
 // Returns the places that can't get their right names while these entries stay.

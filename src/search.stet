@@ -4,11 +4,11 @@
 // gives up on a position as soon as its differences from the goal need more calls than are left.
 // Of several shortest answers it finds the first, in the order that it tries the moves.
 import ./bits { is_in, items }
-import ./calls { Call }
+import ./calls { Call, can_be_done }
 import ./estimate { calls_needed, direct_calls }
 import ./labels
 import ./layout { Inode, Place, inode_count, place_count }
-import ./proofs/board { Tree }
+import ./proofs/board { Board, Tree }
 import ./position { Goal, Move, Places, Position }
 import ./volume { Volume }
 
@@ -17,9 +17,9 @@ part proofs/search
 // Returns none if it takes more than `limit` calls.
 pub fn shortest(from: Volume, goal: Volume, limit: Size) -> List<Call>? {
   claim if result is some(found) { found.size <= limit and calls.replay(from, found) == goal }
+  claim not can_be_done(from, goal, (result?.size else limit + 1) - 1)
 
-  (start, end) = position.compare(from, goal)
-  found = to_calls(from, try shortest_moves(start, end, limit), goal)
+  found = to_calls(from, try shortest_moves(from, goal, limit), goal)
   if found.size > limit or not calls.explains(from, found, goal) {
     panic("the search only finds right answers")
   }
@@ -28,11 +28,21 @@ pub fn shortest(from: Volume, goal: Volume, limit: Size) -> List<Call>? {
 }
 
 pub fn can_reach(from: Volume, goal: Volume, limit: Size) -> Bool {
-  (start, end) = position.compare(from, goal)
-  shortest_moves(start, end, limit) is not none
+  claim result or not can_be_done(from, goal, limit)
+
+  shortest_moves(from, goal, limit) is not none
 }
 
-fn shortest_moves(start: Position, goal: Goal, limit: Size) -> List<Move>? {
+fn shortest_moves(from: Volume, to: Volume, limit: Size) -> List<Move>? {
+  claim not can_be_done(from, to, (result?.size else limit + 1) - 1)
+
+  (start, goal) = position.compare(from, to)
+  moves = solve(start, goal, limit)
+  proof no_calls_without_moves(start.board(goal), from, to, (moves?.size else limit + 1) - 1)
+  moves
+}
+
+fn solve(start: Position, goal: Goal, limit: Size) -> List<Move>? {
   proved require start.is_valid(goal)
   claim not start.board(goal).can_solve((result?.size else limit + 1) - 1)
 
@@ -254,6 +264,8 @@ inline fn Search.settles(edit self, turn: Turn, goal: Goal, move: Move) -> Bool 
 fn can_go_first(move: Move) -> Bool { move is :create(_) | :mkdir(_) | :append(_) }
 
 fn to_calls(from: Volume, moves: [Move], goal: Volume) -> List<Call> {
+  claim result.size == moves.size
+
   var current = from, found = List<Call>()
   found.reserve(moves.size)
   for move in moves {

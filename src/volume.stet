@@ -3,14 +3,14 @@
 import ./bits
 import ./contents { Contents, Entry }
 import ./layout {
-  Address, Block, BlockIndex, Image, Inode, Letter, Name, block_bitmap, block_of, block_size,
+  Address, Block, BlockIndex, Image, Inode, Letter, Name, Place, block_bitmap, block_of, block_size,
   entry_size, free_kind, blocks_per_file, directory_kind, dot, dot_dot, entry_at, file_kind,
   first_data_block, first_name_slot, inode_bitmap, inode_count, kind_at, links_at, pointer_at, root,
   slot_count,
 }
 import ./storage {
-  add_block, add_entry, add_inode, contents_of, first_free, is_in_step, remove_blocks, remove_entry,
-  remove_inode,
+  add_block, add_entry, add_inode, byte_at, contents_of, first_free, is_in_step, remove_blocks,
+  remove_entry, remove_inode,
 }
 
 pub type Volume { pub readonly bytes: Image }
@@ -19,7 +19,7 @@ pub type Volume { pub readonly bytes: Image }
 
 pub inline spec fn Volume.contents(self) -> Contents { contents_of(@bytes) }
 
-pub inline spec fn Volume.place_at(self, entry: Int) -> layout.Place? {
+pub inline spec fn Volume.place_at(self, entry: Int) -> Place? {
   storage.place_at(@contents(), entry)
 }
 
@@ -122,6 +122,25 @@ pub fn Volume.find_entry(self, directory: Inode, name: u8) -> Address? {
   }
 
   none
+}
+
+// Returns the address of a place in a directory.
+pub inline fn Volume.entry_in(self, place: Place) -> Address {
+  claim if @is_directory(place / slot_count) {
+    @contents().entries[place] == Entry { name: @bytes[result], inode: byte_at(@bytes, result + 1) }
+  }
+
+  proof if @is_directory(place / slot_count) {
+    slot_is_stored(self, place / slot_count, place % slot_count)
+  }
+
+  entry_at(@block(place / slot_count), place % slot_count)
+}
+
+pub inline fn Volume.find_place(self, directory: Inode, name: u8) -> Place? {
+  claim if @is_directory(directory) { result == @contents().find(directory, name) }
+
+  directory * slot_count + (try @find_entry(directory, name)) % block_size / entry_size
 }
 
 // Visits every entry that's in use, apart from . and ..

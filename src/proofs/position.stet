@@ -107,9 +107,11 @@ pub spec fn Shape.agrees_with(self, tree: Tree) -> Bool {
 }
 
 pub spec fn Goal.is_valid(self) -> Bool {
-  @shape.agrees_with(@tree())
-    and @has_single_waiters()
-    and every inode in 0..inode_count { @names[inode] == @shape.names_of(inode) }
+  @shape.agrees_with(@tree()) and @has_single_waiters() and @has_its_names()
+}
+
+pub spec fn Goal.has_its_names(self) -> Bool {
+  every inode in 0..inode_count { @names[inode] == @shape.names_of(inode) }
 }
 
 // An entry holds up at most one place, and a place waits for at most one entry.

@@ -140,3 +140,15 @@ proof fn other_renames_fail(turn: Turn, goal: Goal, from: Place, places: Places)
     stray_name_fails(turn, goal, :rename(from, to), to)
   }
 }
+
+proof fn no_calls_without_moves(start: Board, from: Volume, to: Volume, count: Int) {
+  require start.is_valid(), start.tracks(from.contents(), to.contents()), not start.can_solve(count)
+  claim not can_be_done(from, to, count)
+
+  prove every made: List<Call> {
+    if calls.replay(from, made) == to { made.size > count }
+  } by {
+    board.calls_are_moves(start, from, made, to)
+    if made.size <= count { board.more_moves_will_do(start, made.size, count) }
+  }
+}
