@@ -1,5 +1,5 @@
 // A student's calls so far, in a puzzle that asks which calls were made.
-import ./calls { Call }
+import ./calls { Call, can_be_done }
 import ./puzzle { Puzzle, max_calls }
 import ./search
 import ./volume { Volume }
@@ -23,8 +23,35 @@ type Route { start: Size, rest: List<Call>? }
 
 spec fn Route.is_right(self, puzzle: Puzzle, made: [Call]) -> Bool {
   if @start > made.size { return false }
-  rest = @rest else return true
-  calls.replay(puzzle.before, made[..@start] + rest) == puzzle.after
+  from = calls.replay(puzzle.before, made[..@start]) else return false
+  match @rest {
+    some(rest) => is_shortest(from, rest, puzzle.after)
+    none => not can_be_done(from, puzzle.after, max_calls)
+  }
+}
+
+pub spec fn is_shortest(from: Volume, more: [Call], end: Volume) -> Bool {
+  calls.replay(from, more) == end
+    and more.size <= max_calls
+    and not can_be_done(from, end, more.size - 1)
+}
+
+// Each part of a shortest answer is one too.
+proof fn rest_is_shortest(from: Volume, more: [Call], end: Volume, made: Int, reached: Volume) {
+  require is_shortest(from, more, end),
+    0 <= made <= more.size,
+    calls.replay(from, more[..made]) == reached
+  claim is_shortest(reached, more[made..], end)
+
+  calls.replay_joined(from, more[..made], more[made..])
+  prove every other: List<Call> {
+    if calls.replay(reached, other) == end { other.size >= more.size - made }
+  } by {
+    calls.replay_joined(from, more[..made], other)
+    if other.size < more.size {
+      calls.answer_shows_it_can_be_done(from, more[..made] + other, end, more.size - 1)
+    }
+  }
 }
 
 pub fn Attempt.new(take puzzle: Puzzle) -> Attempt {
@@ -71,16 +98,38 @@ pub fn Attempt.is_solved(self) -> Bool {
 
 pub type Hint = finish_with([Call]) | take_back(Call)
 
+// Whether a hint gives a shortest answer from here, or steps back because there's none in reach.
+pub spec fn Attempt.is_good_hint(self, hint: Hint) -> Bool {
+  match hint {
+    :finish_with(more) => is_shortest(@current, more, @puzzle.after)
+    :take_back(call) => @made.last() == call and not can_be_done(@current, @puzzle.after, max_calls)
+  }
+}
+
+// Following the hints ends. Steps back can't go past the start, and once a hint has given an
+// answer, every later one gives an answer that's a call shorter.
+pub proof fn hints_count_down(attempt: Attempt, more: [Call], next: Attempt, hint: Hint) {
+  require attempt.is_good_hint(:finish_with(more)), not more.is_empty()
+  require next.puzzle == attempt.puzzle,
+    next.made == attempt.made + more[..1],
+    next.is_good_hint(hint)
+  claim hint is :finish_with(rest) and rest.size == more.size - 1
+
+  calls.replay_joined(attempt.puzzle.before, attempt.made, more[..1])
+  rest_is_shortest(attempt.current, more, attempt.puzzle.after, 1, next.current)
+  calls.answer_shows_it_can_be_done(next.current, more[1..], next.puzzle.after, max_calls)
+  if hint is :finish_with(rest) {
+    calls.answer_shows_it_can_be_done(next.current, more[1..], next.puzzle.after, rest.size - 1)
+    calls.answer_shows_it_can_be_done(next.current, rest, next.puzzle.after, more.size - 2)
+  }
+}
+
 // Gets ready to give a hint, by searching unless an earlier search has the answer.
 pub fn Attempt.find_route(edit self) {
   claim @is_on_route() and @made == old @made and @puzzle == old @puzzle
 
   if @is_on_route() { return }
   rest = search.shortest(@current, @puzzle.after, max_calls)
-  if rest is some(more) {
-    proof calls.replay_joined(@puzzle.before, @made, more)
-  }
-
   if @routes.size == routes_kept { _ = @routes.remove(0) }
   @routes.push(Route { start: @made.size, rest })
 }
@@ -89,12 +138,24 @@ pub fn Attempt.find_route(edit self) {
 // step back toward the start, which never is.
 pub fn Attempt.hint(self) -> Hint {
   require @is_on_route()
+  claim never panics
+  claim @is_good_hint(result)
   claim match result {
     :finish_with(more) => calls.replay(@puzzle.before, @made + more) == @puzzle.after
     :take_back(call) => @made.last() == call
   }
 
   route = @routes[@routes.size - 1]
+  proof {
+    calls.replay_joined(@puzzle.before, @made[..route.start], @made[route.start..])
+    calls.answer_shows_it_can_be_done(@puzzle.before, @puzzle.hidden, @puzzle.after, max_calls)
+    if route.rest is some(rest)
+        and calls.replay(@puzzle.before, @made[..route.start]) is some(from) {
+      rest_is_shortest(from, rest, @puzzle.after, @made.size - route.start, @current)
+      calls.replay_joined(@puzzle.before, @made, rest[@made.size - route.start..])
+    }
+  }
+
   if route.rest is some(rest) { return :finish_with(rest[@made.size - route.start..]) }
   :take_back(@made.last() else panic("the start is never more than max_calls from the end"))
 }

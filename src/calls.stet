@@ -203,6 +203,16 @@ pub proof fn replay_joined(before: Volume, first: [Call], second: [Call]) {
   if not second.is_empty() { replay_joined(before, first, second[..second.size - 1]) }
 }
 
+pub proof fn answer_shows_it_can_be_done(
+  before: Volume,
+  answer: [Call],
+  after: Volume,
+  count: Int,
+) {
+  require replay(before, answer) == after, answer.size <= 1 << 32
+  claim if answer.size <= count { can_be_done(before, after, count) }
+}
+
 pub proof fn replay_of_one(before: Volume, call: Call, after: Volume) {
   require replay(before, [call]) == after
   claim call.effect(before.contents()) == after.contents()

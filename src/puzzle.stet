@@ -11,20 +11,23 @@ pub const max_calls = 8
 
 pub type CallCount = Int where 1 <= it <= max_calls
 
-// No answer is shorter than the hidden calls.
 pub type Puzzle {
   pub readonly before: Volume,
   pub readonly hidden: List<Call>,
   pub readonly after: Volume,
 }
   claim calls.replay(@before, @hidden) == @after
+  // No answer is shorter than the hidden calls.
+  claim not calls.can_be_done(@before, @after, @hidden.size - 1)
+  claim 1 <= @hidden.size <= max_calls
 
-// Returns none unless the calls are legal, and fewer wouldn't do. They may undo each other.
+// Returns none unless there are 1 to 8 calls, they're legal, and fewer wouldn't do.
 pub fn Puzzle.of(before: Volume, hidden: [Call]) -> Puzzle? {
   claim if result is some(puzzle) { puzzle.before == before and puzzle.hidden == hidden }
 
+  if hidden.is_empty() or hidden.size > max_calls { return none }
   after = calls.run_all(before, hidden) catch _ { return none }
-  if hidden.is_empty() or search.can_reach(before, after, hidden.size - 1) { return none }
+  if search.can_reach(before, after, hidden.size - 1) { return none }
 
   Puzzle { before, hidden, after }
 }
@@ -53,4 +56,11 @@ test "a puzzle takes exactly as many calls as it says" (seed: Int, call_count: C
 test "calls that fewer could replace aren't a puzzle" {
   hidden = calls.parse_all(each("", "create /a; unlink /a", "create /a; link /a /b; unlink /b"))
   expect Puzzle.of(Volume.new(), hidden) is none
+}
+
+test "calls that are beyond a hint's reach aren't a puzzle" {
+  eight =
+    "mkdir /a; create /b; create /c; create /d; create /e; create /f; append /b X; append /c Y"
+  expect Puzzle.of(Volume.new(), calls.parse_all(eight)) is not none
+  expect Puzzle.of(Volume.new(), calls.parse_all("{eight}; append /d Z")) is none
 }
