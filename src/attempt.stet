@@ -48,9 +48,6 @@ proof fn rest_is_shortest(from: Volume, more: [Call], end: Volume, made: Int, re
     if calls.replay(reached, other) == end { other.size >= more.size - made }
   } by {
     calls.replay_joined(from, more[..made], other)
-    if other.size < more.size {
-      calls.answer_shows_it_can_be_done(from, more[..made] + other, end, more.size - 1)
-    }
   }
 }
 
@@ -115,13 +112,7 @@ pub proof fn hints_count_down(attempt: Attempt, more: [Call], next: Attempt, hin
     next.is_good_hint(hint)
   claim hint is :finish_with(rest) and rest.size == more.size - 1
 
-  calls.replay_joined(attempt.puzzle.before, attempt.made, more[..1])
   rest_is_shortest(attempt.current, more, attempt.puzzle.after, 1, next.current)
-  calls.answer_shows_it_can_be_done(next.current, more[1..], next.puzzle.after, max_calls)
-  if hint is :finish_with(rest) {
-    calls.answer_shows_it_can_be_done(next.current, more[1..], next.puzzle.after, rest.size - 1)
-    calls.answer_shows_it_can_be_done(next.current, rest, next.puzzle.after, more.size - 2)
-  }
 }
 
 // Gets ready to give a hint, by searching unless an earlier search has the answer.
@@ -148,11 +139,9 @@ pub fn Attempt.hint(self) -> Hint {
   route = @routes[@routes.size - 1]
   proof {
     calls.replay_joined(@puzzle.before, @made[..route.start], @made[route.start..])
-    calls.answer_shows_it_can_be_done(@puzzle.before, @puzzle.hidden, @puzzle.after, max_calls)
     if route.rest is some(rest)
         and calls.replay(@puzzle.before, @made[..route.start]) is some(from) {
       rest_is_shortest(from, rest, @puzzle.after, @made.size - route.start, @current)
-      calls.replay_joined(@puzzle.before, @made, rest[@made.size - route.start..])
     }
   }
 

@@ -110,6 +110,7 @@ inline fn are_deadlocked(
 
   var moving = entries
   while moving.count_ones() > 1 {
+    // They all have to move, so if none of them can, they're one more deadlock.
     invariant have_to_move(from, goal, moving, found)
 
     blocked = from.blocked_by(goal, moving)
@@ -123,7 +124,6 @@ inline fn are_deadlocked(
     moving = stuck
   }
 
-  proof takes_more(from.board(goal), found)
   false
 }
 
@@ -154,10 +154,6 @@ inline fn new_blocks(from: Position, goal: Goal) -> u16 {
     every block in 0..64 {
       is_in(result, block) == (block < block_count and from.board(goal).needs_block(block))
     }
-  }
-
-  prove every block in 0..block_count {
-    is_in(position.reserved_blocks, block) == (block < layout.first_data_block)
   }
 
   goal.shape.blocks & ~from.kept_blocks & ~position.reserved_blocks

@@ -43,12 +43,7 @@ fn Shape.of(volume: Volume) -> Shape {
 
   var shape = Shape {}
   proof nothing_is_in_use(shape)
-  for inode in 0..inode_count {
-    invariant shape.shows_inodes(volume.contents(), inode)
-      and every place in 0..place_count { shape.at(place) == 0 }
-
-    shape.add_inode(volume, inode)
-  }
+  for inode in 0..inode_count { shape.add_inode(volume, inode) }
 
   directories = shape.directories
   for directory in items(directories) {
@@ -233,7 +228,6 @@ fn Shape.is_within(self, directory: Inode, ancestor: Inode) -> Bool {
       and (at == directory or has_bit(passed, directory))
 
     proof bits.lowest(@names_of(at))
-    proof one_step_up(self, passed, at, @names_of(at).trailing_zeros())
     spec passed |= u8(1) << at
     at = directory_of(@names_of(at).trailing_zeros())
   }
@@ -309,19 +303,12 @@ pub fn compare(from: Volume, to: Volume) -> (Position, Goal) {
   spec held = from.contents()
   spec end = to.contents()
   var position = Position { shape: Shape.of(from) }, goal = Goal.of(to)
-  for inode in 0..inode_count {
-    invariant position.has_compared_inodes(held, end, goal.shape, inode)
-    invariant position.shape.shows(held) and position.kept_names == 0 and position.waiting == 0
-
-    position.compare_inode(from, to, goal, inode)
-  }
+  for inode in 0..inode_count { position.compare_inode(from, to, goal, inode) }
 
   proof nothing_waits(goal)
   names = position.shape.names()
   for place in items(names) {
     invariant position.has_compared_names(held, end, goal, _rest.left) and _rest.is_within(names)
-    invariant position.has_compared_inodes(held, end, goal.shape, inode_count)
-    invariant position.shape.shows(held) and goal.shape.shows(end) and goal.has_its_names()
 
     position.compare_name(from, to, edit goal, place)
   }
@@ -369,11 +356,6 @@ inline fn Position.compare_inode(edit self, from: Volume, to: Volume, goal: Goal
 inline fn has_right_blocks(from: Volume, to: Volume, inode: Inode) -> Bool {
   proved require can_stay(from.contents(), to.contents(), inode)
   claim result == is_intact(from.contents(), to.contents(), inode)
-
-  proof if from.is_directory(inode) {
-    volume.slot_is_stored(from, inode, 0)
-    volume.slot_is_stored(to, inode, 0)
-  }
 
   has_right_block(from, to, inode, 0) and has_right_block(from, to, inode, 1)
 }
@@ -436,7 +418,6 @@ inline fn Goal.set_waiter(edit self, place: Place, waiter: Place) {
   }
 
   @waiting_for[place] = u8(1) << (waiter % slot_count)
-  prove u64(@waiting_for[place]) << (place / slot_count * slot_count) == u64(1) << waiter
 }
 
 // Returns the places that can't get their right names while these entries stay.

@@ -8,8 +8,8 @@ import ./calls { Call, can_be_done }
 import ./estimate { calls_needed, direct_calls }
 import ./labels
 import ./layout { Inode, Place, inode_count, place_count }
-import ./proofs/board { Board, Tree }
 import ./position { Goal, Move, Places, Position }
+import ./proofs/board { Board, Tree }
 import ./volume { Volume }
 
 part proofs/search
@@ -50,6 +50,7 @@ fn solve(start: Position, goal: Goal, limit: Size) -> List<Move>? {
   fewest = direct_calls(start, goal)
   proof board.takes_its_direct_calls(start.board(goal), min(fewest - 1, limit))
   for allowance in fewest..limit + 1 {
+    // Every smaller allowance has been ruled out.
     invariant search.is_open(goal) and not start.board(goal).can_solve(min(allowance - 1, limit))
 
     if search.can_finish(start, goal, allowance) {
@@ -90,10 +91,7 @@ simd fn Search.can_finish(edit self, from: Position, goal: Goal, allowance: Int)
 
   if allowance == 0 { return true }
   needed = calls_needed(from, goal)
-  if needed > allowance {
-    proof board.more_moves_will_do(from.board(goal), allowance, needed - 1)
-    return false
-  }
+  if needed > allowance { return false }
 
   @visits += 1
   if not @too_few.is_empty() and @too_few.get(from) is some(too_few) and allowance <= too_few {
@@ -119,7 +117,6 @@ inline fn Search.try_moves(edit self, turn: Turn, goal: Goal) {
   proved require @is_open(goal), turn.is_valid(goal)
   claim @has_settled(turn, goal)
 
-  proof position.shape_reads_alike(turn.from, goal)
   places = turn.from.shape.next_places()
   if @try_new_inodes(turn, goal, places)
       or @try_files(turn, goal, places)

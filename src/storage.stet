@@ -99,14 +99,6 @@ pub proof fn contents_decide_the_bytes(one: Image, other: Image) {
 
   held = contents_of(one)
   prove every at in [inode_bitmap, block_bitmap, block_bitmap + 1] { one[at] == other[at] } by {
-    prove every item in 0..inode_count {
-      is_marked(one, inode_bitmap, item) == is_marked(other, inode_bitmap, item)
-    }
-
-    prove every item in 0..block_count {
-      is_marked(one, block_bitmap, item) == is_marked(other, block_bitmap, item)
-    }
-
     prove every bit in 0..8 { has_bit(one[at], bit) == has_bit(other[at], bit) } by {
       item = 7 - bit + 8 * Int(at == block_bitmap + 1)
       prove is_marked(one, at - at % block_size, item)
@@ -116,10 +108,7 @@ pub proof fn contents_decide_the_bytes(one: Image, other: Image) {
     bits_decide_a_byte(one[at], other[at])
   }
 
-  prove every at in inode_table..first_data_block * block_size { one[at] == other[at] } by {
-    prove node_in(one, (at - inode_table) / inode_size)
-      == held.nodes[(at - inode_table) / inode_size]
-  }
+  prove every at in inode_table..first_data_block * block_size { one[at] == other[at] }
 
   prove every at in first_data_block * block_size..volume_size { one[at] == other[at] } by {
     prove every inode in 0..inode_count {

@@ -130,10 +130,6 @@ pub inline fn Volume.entry_in(self, place: Place) -> Address {
     @contents().entries[place] == Entry { name: @bytes[result], inode: byte_at(@bytes, result + 1) }
   }
 
-  proof if @is_directory(place / slot_count) {
-    slot_is_stored(self, place / slot_count, place % slot_count)
-  }
-
   entry_at(@block(place / slot_count), place % slot_count)
 }
 
@@ -184,10 +180,7 @@ pub fn Volume.has_operands(self, operation: Operation) -> Bool {
 pub fn Volume.has_entry(self, entry: Address) -> Bool {
   claim result == (@place_at(entry) is some(place) and @contents().is_named(place))
 
-  proof if @place_at(entry) is some(place) {
-    slot_is_stored(self, place / slot_count, 0)
-    slot_is_stored(self, place / slot_count, place % slot_count)
-  }
+  proof if @place_at(entry) is some(place) { slot_is_stored(self, place / slot_count, 0) }
 
   directory = Inode.of(@bytes[entry_at(block_of(entry), 0) + 1]) else return false
   slot = entry % block_size / entry_size
@@ -363,13 +356,7 @@ fn Volume.is_empty(self, directory: Inode) -> Bool {
 
   block = @block(directory)
   for slot in first_name_slot..slot_count {
-    invariant every inside in directory * slot_count..directory * slot_count + slot {
-      not @contents().is_named(inside)
-    }
-
     proof slot_is_stored(self, directory, slot)
-    prove @contents().is_named(directory * slot_count + slot)
-      == (@bytes[entry_at(block, slot)] != 0)
     if @bytes[entry_at(block, slot)] != 0 { return false }
   }
 

@@ -75,8 +75,6 @@ pub proof fn size_is_count<T: Exact>(set: u64, items: [T], passes: fn(T) -> Bool
 
 proof fn size_without(set: u64, item: Item) {
   claim set.count_ones() == (set & ~(u64(1) << item)).count_ones() + Int(has_bit(set, item))
-
-  cases item
 }
 
 pub proof fn size_in_parts(set: u64, part: u64) {
@@ -86,9 +84,6 @@ pub proof fn size_in_parts(set: u64, part: u64) {
 pub proof fn same_items(one: u64, other: u64) {
   require every item in 0..64 { is_in(one, item) == is_in(other, item) }
   claim one == other
-
-  lowest(one & ~other)
-  lowest(other & ~one)
 }
 
 pub spec fn Items.is_within(self, set: u64) -> Bool {

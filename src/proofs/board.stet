@@ -316,11 +316,11 @@ pub proof fn stays_valid(board: Board, move: Move) {
   claim board.after(move).is_valid() and board.after(move).goal == board.goal
 
   next = board.after(move)
-  prove next.now.has_valid_records() by { cases move }
-  prove next.now.has_valid_spots() by { cases move }
-  prove next.now.has_valid_names() by { cases move }
-  prove next.has_valid_records() by { cases move }
-  prove next.has_valid_spots() by { cases move }
+  prove next.now.has_valid_records()
+  prove next.now.has_valid_spots()
+  prove next.now.has_valid_names()
+  prove next.has_valid_records()
+  prove next.has_valid_spots()
 }
 
 pub proof fn more_moves_will_do(board: Board, fewer: Int, more: Int) {
@@ -365,8 +365,6 @@ pub proof fn leaves_the_rest(board: Board, move: Move) {
     == board.now.links(subject)
       + Int(move.new_place() is not none)
       - Int(move.old_place() is not none)
-
-  cases move
 }
 
 pub proof fn one_move_more(board: Board, move: Move, moves: Int) {

@@ -111,10 +111,6 @@ proof fn sound_tree_is_valid(tree: Tree, held: Contents) {
   require held.is_sound(), tree.has_shape_of(held)
   require every place in 0..place_count { held.is_named(place) or tree.spots[place] == Spot {} }
   claim tree.is_valid()
-
-  prove tree.has_valid_records()
-  prove tree.has_valid_spots()
-  prove tree.has_valid_names()
 }
 
 proof fn comparison_is_right(start: Position, goal: Goal, held: Contents, end: Contents) {
@@ -145,7 +141,6 @@ proof fn comparison_is_right(start: Position, goal: Goal, held: Contents, end: C
   sound_tree_is_valid(first.now, held)
   sound_tree_is_valid(first.goal, end)
   prove first.has_valid_records()
-  prove first.has_valid_spots()
   prove goal.is_valid()
   prove start.shape.agrees_with(first.now)
   prove start.has_right_sets(goal)
@@ -155,7 +150,5 @@ proof fn comparison_is_right(start: Position, goal: Goal, held: Contents, end: C
     links_are_counted(start, goal, inode)
   }
 
-  prove start.extra_links == first.extra_links()
-  prove first.spoils_no_more(held, end)
   prove first.keeps_no_fewer(held, end)
 }

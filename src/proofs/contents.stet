@@ -32,8 +32,6 @@ pub proof fn mkdir_is_sound(before: Contents, parent: Inode, name: Name, after: 
     }
 
     prove before.has_parents(rest)
-    prove has_bit(set, set.trailing_zeros())
-    prove has_bit(rest, set.trailing_zeros()) or has_bit(rest, parent)
   }
 }
 
@@ -52,10 +50,7 @@ pub proof fn truncate_is_sound(before: Contents, file: Inode, after: Contents) {
   require before.is_sound(), before.truncate(file) == after
   claim after.is_sound()
 
-  prove after.has_sound_blocks()
   prove after.has_sound_inodes()
-  prove after.has_sound_entries()
-  prove after.has_sound_names()
   prove after.has_no_cycle()
 }
 
@@ -92,8 +87,6 @@ pub proof fn rmdir_is_sound(before: Contents, place: Place, after: Contents) {
   claim after.is_sound()
 
   prove after.has_sound_blocks()
-  prove after.has_sound_inodes()
-  prove after.has_sound_entries()
   prove after.has_sound_names()
   prove after.has_no_cycle()
 }
@@ -116,11 +109,6 @@ pub proof fn rename_is_sound(
   // A cycle would have to pass through the moved directory and its new parent. But then it'd be
   // among the directories above that parent, none of which has moved.
   moved = before.entries[from].inode
-  prove every inode in 0..inode_count {
-    if before.is_directory(inode) {
-      after.parent(inode) == if inode == moved { directory } else { before.parent(inode) }
-    }
-  }
 
   prove every set: u8 {
     if set != 0 and after.has_parents(set) { has_bit(set, root) }
@@ -133,14 +121,9 @@ pub proof fn rename_is_sound(
         }
       } by {
         both = set & above
-        prove every inode in 0..inode_count {
-          has_bit(both, inode) == (has_bit(set, inode) and has_bit(above, inode))
-        }
 
         prove before.has_parents(both) and has_bit(both, directory)
       }
-    } else {
-      prove before.has_parents(set)
     }
   }
 }
@@ -152,14 +135,6 @@ pub proof fn file_links_are_names(before: Contents, place: Place, rest: Contents
   require before.is_sound(), before.is_file(file), rest == before.with_entry(place, Entry {})
 
   claim (rest.links(file) != 0) == rest.has_name(file)
-
-  prove every other in 0..place_count {
-    if rest.entries[other].name != 0 and rest.entries[other].inode == before.entries[place].inode {
-      rest.is_named(other)
-    }
-  } by {
-    dots_lead_to_directories(before, other)
-  }
 }
 
 // Only its name and its own . lead to an empty directory.
@@ -177,27 +152,5 @@ pub proof fn empty_directory_has_no_other_links(before: Contents, place: Place, 
 
   prove every other in 0..place_count {
     rest.entries[other].name == 0 or rest.entries[other].inode != before.entries[place].inode
-  } by {
-    dots_lead_to_directories(before, other)
-    if other / slot_count != root and before.is_directory(other / slot_count) {
-      prove before.has_name(other / slot_count)
-    }
-  }
-}
-
-proof fn dots_lead_to_directories(held: Contents, place: Place) {
-  spec entry = held.entries[place]
-
-  require held.is_sound()
-
-  claim if entry.name != 0 and not held.is_named(place) {
-    held.is_directory(entry.inode)
-      and held.is_directory(place / slot_count)
-      and entry.inode
-        == if place % slot_count == 0 {
-          place / slot_count
-        } else {
-          held.parent(place / slot_count)
-        }
   }
 }

@@ -149,12 +149,6 @@ proof fn deadlocks_after(board: Board, move: Move, deadlocks: [u8]) {
   } by {
     deadlock_stays(board, move, deadlocks[at])
   }
-
-  prove every one: u8 {
-    every other: u8 {
-      one & other != 0 or not (has_bit(one, subject) and has_bit(other, subject))
-    }
-  }
 }
 
 proof fn deadlock_stays(board: Board, move: Move, inodes: u8) {
@@ -166,7 +160,7 @@ proof fn deadlock_stays(board: Board, move: Move, inodes: u8) {
   prove not has_bit(inodes, root)
   if has_bit(inodes, board.now.subject(move)) {
     prove board.has_to_move(board.now.subject(move))
-    prove move is :append(_) | :truncate(_) by { cases move }
+    prove move is :append(_) | :truncate(_)
     prove board.after(move).is_intact(board.now.subject(move))
   }
 
@@ -187,11 +181,7 @@ proof fn calls_needed_after(board: Board, move: Move, deadlocks: Int, left: Int)
   slot_gaps_after(board, move)
   leaves_the_rest(board, move)
   prove if move is :append(_) and not board.is_intact(inode) { board.has_spare_file() }
-  prove board.gain(move) < 0 or not next.has_spare_file() or board.has_spare_file() by {
-    cases move
-  }
-
-  cases move
+  prove board.gain(move) < 0 or not next.has_spare_file() or board.has_spare_file()
 }
 
 proof fn inode_gaps_after(board: Board, move: Move) {
@@ -207,7 +197,6 @@ proof fn inode_gaps_after(board: Board, move: Move) {
     inode => next.is_inode_gap(inode),
     board.now.subject(move),
   )
-  cases move
 }
 
 proof fn block_gaps_after(board: Board, move: Move) {
@@ -225,8 +214,6 @@ proof fn block_gaps_after(board: Board, move: Move) {
       board.now.records[subject].has_block(block)
         and (board.is_intact(subject) or not next.is_intact(subject))
     }
-  } by {
-    cases move
   }
 
   prove every block in 0..block_count {
@@ -239,7 +226,6 @@ proof fn block_gaps_after(board: Board, move: Move) {
     block => next.is_block_gap(block),
     taken,
   )
-  cases move
 }
 
 proof fn slot_gaps_after(board: Board, move: Move) {

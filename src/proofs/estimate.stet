@@ -48,7 +48,6 @@ proof fn block_gaps_are_counted(from: Position, goal: Goal, gaps: u32, used: u16
   claim gaps.count_ones() == from.board(goal).block_gaps()
 
   board = from.board(goal)
-  prove every block in 0..block_count { is_in(new, block) == board.needs_block(block) }
   prove every block in 0..block_count {
     is_in(used, block) == (board.now.uses_block(block) or board.goal.uses_block(block))
   }
@@ -134,15 +133,15 @@ proof fn has_to_move(from: Position, goal: Goal, inode: Inode, wrong: Places) {
   claim from.board(goal).has_to_move(inode)
 
   names = from.shape.names_of(inode)
-  bits.lowest(wrong)
   position.links_are_counted(from, goal, inode)
   bits.same_items(wrong, names & ~from.kept_names)
   bits.same_items(names & from.kept_names, goal.names[inode] & from.kept_names)
   bits.size_in_parts(names, from.kept_names)
   bits.size_in_parts(goal.names[inode], from.kept_names)
+
+  // The names that are kept are the same on both sides.
   prove from.board(goal).now.links(inode) <= goal.tree().links(inode)
   prove is_in(names & ~from.kept_names, wrong.trailing_zeros())
-  prove from.board(goal).now.spots[wrong.trailing_zeros()].inode == inode
 }
 
 proof fn is_another_deadlock(
@@ -163,7 +162,6 @@ proof fn is_another_deadlock(
   claim from.board(goal).has_deadlocks(found + [inodes_in(from, entries)])
 
   (board, inodes) = (from.board(goal), inodes_in(from, entries))
-  bits.lowest(entries)
   prove has_bit(inodes, from.shape.at(entries.trailing_zeros()))
   prove every place in 0..place_count {
     if board.is_missing(place) and has_bit(inodes, board.goal.spots[place].inode) {
@@ -174,11 +172,7 @@ proof fn is_another_deadlock(
   }
 
   prove board.is_deadlock(inodes)
-  prove every at in 0..found.size { found[at] & inodes == 0 } by {
-    prove every inode in 0..inode_count {
-      not (has_bit(found[at], inode) and has_bit(inodes, inode))
-    }
-  }
+  prove every at in 0..found.size { found[at] & inodes == 0 }
 }
 
 proof fn takes_more(board: Board, found: [u8]) {

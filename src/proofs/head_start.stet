@@ -54,9 +54,6 @@ pub proof fn can_go_first(board: Board, move: Move) {
 
   next = board.after(move)
   stays_valid(board, move)
-  leaves_the_rest(board, move)
-  prove next.is_ahead_in_records(board) by { cases move }
-  prove next.is_ahead_in_spots(board) by { cases move }
   prove next.now.records[board.now.subject(move)] != board.now.records[board.now.subject(move)]
   head_start_saves_a_move(next, board, board.direct_calls())
 }
@@ -69,10 +66,7 @@ proof fn head_start_saves_a_move(ahead: Board, behind: Board, moves: Int) {
   claim if behind.can_solve(moves) { ahead.can_solve(moves - Int(ahead.differs_from(behind))) }
   decreases moves
 
-  if not ahead.differs_from(behind) {
-    prove ahead.now.records == behind.now.records and ahead.now.spots == behind.now.spots
-    return
-  }
+  if not ahead.differs_from(behind) { return }
 
   prove not behind.is_solved()
   if moves <= 0 { return }
@@ -85,13 +79,13 @@ proof fn head_start_saves_a_move(ahead: Board, behind: Board, moves: Int) {
     stays_valid(behind, move)
     direct_calls_after(behind, move)
     takes_its_direct_calls(next, moves - 1)
+
+    // There's no call to spare, so every move of an answer does one of the direct jobs.
     prove behind.gain(move) == 1 by { cases move }
     if ahead.copy_of(behind, move) is some(same) {
       copy_is_allowed(ahead, behind, move, same)
       copy_stays_ahead(ahead, behind, move, same)
-      stays_valid(ahead, same)
       head_start_saves_a_move(ahead.after(same), next, moves - 1)
-      one_move_more(ahead, same, moves - 2)
     } else {
       skipping_stays_ahead(ahead, behind, move)
       head_start_saves_a_move(ahead, next, moves - 1)
@@ -132,11 +126,6 @@ proof fn gaining_move(board: Board, move: Move) {
   claim if move is :create(_) | :mkdir(_) | :append(_) { next.is_intact(inode) }
   claim if move is :truncate(_) { board.is_spoiled(inode) }
   claim if move is :remove(_) and not next.now.has_name(inode) { not board.is_intact(inode) }
-
-  leaves_the_rest(board, move)
-  prove if board.goal.kind(inode) != free_kind { board.goal.links(inode) > 0 }
-  prove if move is :remove(_) and not next.now.has_name(inode) { next.now.links(inode) == 0 }
-  cases move
 }
 
 proof fn skipping_stays_ahead(ahead: Board, behind: Board, move: Move) {
@@ -148,7 +137,6 @@ proof fn skipping_stays_ahead(ahead: Board, behind: Board, move: Move) {
   leaves_the_rest(behind, move)
   prove move is not :rename(_, _)
   prove ahead.is_ahead_in_records(behind.after(move)) by { cases move }
-  prove ahead.is_ahead_in_spots(behind.after(move)) by { cases move }
 }
 
 proof fn copy_is_allowed(ahead: Board, behind: Board, move: Move, same: Move) {
@@ -213,7 +201,6 @@ proof fn copy_stays_ahead(ahead: Board, behind: Board, move: Move, same: Move) {
   leaves_the_rest(ahead, same)
   prove same.new_place() == move.new_place() and same.old_place() == move.old_place()
   if move.new_place() is some(to) {
-    prove not ahead.is_held_up(to)
     prove still_ahead.now.spots[to] == next.now.spots[to] by { cases move }
   }
 

@@ -102,7 +102,6 @@ proof fn missing_names_after(board: Board, move: Move) {
       + Int(move.old_place() is some(from) and board.now.spots[from].is_kept)
 
   next = board.after(move)
-  leaves_the_rest(board, move)
   (to, from) = (move.new_place() else 0, move.old_place() else 0)
   count_after(
     place_count,
@@ -116,7 +115,6 @@ proof fn missing_names_after(board: Board, move: Move) {
     place => next.is_missing(place),
     from,
   )
-  cases move
 }
 
 // A directory and its block are kept or lost together, so only an append changes this.
@@ -150,7 +148,6 @@ proof fn appends_after(board: Board, move: Move) {
     other => board.needs_directory(other),
     inode,
   )
-  cases move
 }
 
 pub proof fn solved_has_no_direct_calls(board: Board) {

@@ -41,12 +41,6 @@ proof fn record_changes(was: Position, next: Position, goal: Goal, inode: Inode,
   claim next.board(goal) == before.with_record(inode, record) and next.has_right_sets(goal)
 
   after = was.board(goal).with_record(inode, record)
-  prove next.board(goal).now.records == after.now.records
-  prove next.board(goal).now.spots == after.now.spots
-  prove next.board(goal) == after
-  prove every block in 0..block_count {
-    is_in(next.shape.blocks, block) == after.now.uses_block(block)
-  }
 
   prove every block in 0..block_count { is_in(next.kept_blocks, block) == after.keeps_block(block) }
 }
@@ -72,13 +66,7 @@ proof fn spot_changes(was: Position, next: Position, goal: Goal, place: Place, s
   claim next.board(goal) == was.board(goal).with_spot(place, spot) and next.has_right_sets(goal)
 
   after = was.board(goal).with_spot(place, spot)
-  prove every other in 0..place_count {
-    goal.held_up_by(other, next.waiting)
-      == if other == place { none } else { goal.held_up_by(other, was.waiting) }
-  }
 
-  prove next.board(goal).now.records == after.now.records
-  prove next.board(goal).now.spots == after.now.spots
   prove next.board(goal) == after
   prove every other in 0..place_count { is_in(next.waiting, other) == after.is_held_up(other) }
 }
@@ -117,5 +105,4 @@ proof fn extra_links_after(from: Position, goal: Goal, move: Move) {
   prove if was.now.kind(subject) == free_kind { was.now.links(subject) == 0 }
   prove if was.goal.kind(subject) != free_kind { was.goal.links(subject) > 0 }
   prove next.now.has_name(subject) == (next.now.links(subject) > 0)
-  cases move
 }

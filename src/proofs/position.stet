@@ -222,19 +222,6 @@ pub spec fn Shape.is_nested(self) -> Bool {
     }
 }
 
-proof fn one_step_up(shape: Shape, passed: u8, top: Inode, name: Place) {
-  require shape.is_nested(),
-    shape.leads_up_to(passed, top),
-    is_in(shape.directories, top),
-    top != root,
-    shape.at(name) == top
-  claim shape.leads_up_to(passed | u8(1) << top, name / slot_count)
-
-  prove every inode in 0..inode_count {
-    has_bit(passed | u8(1) << top, inode) == (inode == top or has_bit(passed, inode))
-  }
-}
-
 proof fn nothing_is_below(shape: Shape, directory: Inode, empty: Inode) {
   require shape.is_nested(), is_in(shape.directories, directory), shape.is_empty(empty)
   claim shape.is_below(directory, empty) == (directory == empty)
@@ -244,11 +231,7 @@ proof fn nothing_is_below(shape: Shape, directory: Inode, empty: Inode) {
     has_bit(others, inode) == (inode != empty and is_in(shape.directories, inode))
   }
 
-  prove every place in 0..place_count { place / slot_count != empty or shape.at(place) == 0 } by {
-    prove not is_in(shape.names() & places_in(empty), place)
-  }
-
-  prove shape.has_parents(others)
+  prove every place in 0..place_count { place / slot_count != empty or shape.at(place) == 0 }
 }
 
 // The shape answers the search's questions as its board would.

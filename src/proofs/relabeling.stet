@@ -61,7 +61,6 @@ pub proof fn calls_are_moves(board: Board, from: Volume, made: [Call], end: Volu
     call_is_a_move(board, from.contents(), made[0], next.contents(), end.contents(), move)
     stays_valid(board, move)
     calls_are_moves(board.after(move), next, made[1..], end)
-    one_move_more(board, move, made.size - 1)
   } else {
     only_an_idle_call_has_no_move(board, from.contents(), made[0], next.contents())
     calls_are_moves(board, next, made[1..], end)
@@ -89,8 +88,6 @@ spec fn new_place(held: Contents, path: [Name]) -> Place? {
 proof fn takes_the_same(tree: Tree, held: Contents) {
   require tree.has_shape_of(held), held.is_sound()
   claim tree.free_inode() == held.free_inode() and tree.free_block() == held.free_block()
-
-  prove every block in 0..block_count { tree.uses_block(block) == held.uses_block(block) }
 }
 
 // That's truncating a file that's already empty.
@@ -148,11 +145,7 @@ proof fn call_changes_little(tree: Tree, held: Contents, call: Call, next: Conte
     call.effect(held) == next,
     move_of(call, held) == move
 
-  claim every other in 0..inode_count {
-    other == inode or next.nodes[other] == held.nodes[other]
-  } by {
-    cases call
-  }
+  claim every other in 0..inode_count { other == inode or next.nodes[other] == held.nodes[other] }
 
   claim every place in 0..place_count {
     if move.old_place() == place {
@@ -162,8 +155,6 @@ proof fn call_changes_little(tree: Tree, held: Contents, call: Call, next: Conte
     } else {
       place % slot_count < first_name_slot or next.entries[place] == held.entries[place]
     }
-  } by {
-    cases call
   }
 
   claim if move.new_place() is some(to) {
@@ -172,8 +163,6 @@ proof fn call_changes_little(tree: Tree, held: Contents, call: Call, next: Conte
         or place / slot_count != to / slot_count
         or held.entries[place].name != next.entries[to].name
     }
-  } by {
-    cases call
   }
 
   claim match move {
@@ -188,8 +177,6 @@ proof fn call_changes_little(tree: Tree, held: Contents, call: Call, next: Conte
     :remove(_) => node == if next.has_name(inode) { was } else { Node {} }
     :rename(_, to) =>
       node == was and not (held.is_directory(inode) and held.is_within(to / slot_count, inode))
-  } by {
-    cases call
   }
 
   takes_the_same(tree, held)

@@ -92,7 +92,6 @@ proof fn before_a_move(turn: Turn, goal: Goal, move: Move) {
 
   before = turn.from.board(goal)
   board.stays_valid(before, move)
-  board.one_move_more(before, move, turn.allowance - 2)
   board.direct_calls_after(before, move)
   board.takes_its_direct_calls(before.after(move), turn.allowance - 1)
   if can_go_first(move) and before.gain(move) > 0 { board.can_go_first(before, move) }
@@ -111,7 +110,6 @@ proof fn stray_name_fails(turn: Turn, goal: Goal, move: Move, to: Place) {
   if not turn.now(goal).allows(move) { return }
   before_a_move(turn, goal, move)
   board.direct_calls_after(turn.from.board(goal), move)
-  cases move
 }
 
 proof fn other_links_fail(turn: Turn, goal: Goal, file: Inode, places: Places) {
