@@ -55,7 +55,11 @@ pub type Session<G: Game> {
 pub fn start<G: Game>(take game: G) -> Session<G> { Session { game } }
 
 pub fn Session.respond(edit self, line: Str) -> Text {
-  // A line that's refused changes nothing.
+  // Any line that isn't a command goes to the game, and one that's refused changes nothing.
+  claim if Command.from_name(line.trim()) is none and not line.is_blank() {
+    Session.enter(line: line) called
+  }
+
   claim if Session.enter failed _ { identical(self, old self) }
 
   // A line that solves the puzzle gets its praise, and ends it.
