@@ -18,6 +18,8 @@
 4. When I'm wrong, the byte that I'm pointed to really is wrong, and every byte before it is right.
 5. Every volume that I'm shown is a sound file system, and none of its bytes is hidden from me.
 6. A line that's refused changes nothing.
+7. The same seed and number of calls always give me the same puzzle, in both games and in every
+   release.
 
 ## Other rules
 - A path's leading slash is optional, and `.` and `..` can't be used in one. C's punctuation, as in

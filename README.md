@@ -55,25 +55,41 @@ about 0.4 ms, of which over half goes on starting any process at all.
 
 ## What's proved, and what isn't
 Proved, for code that returns and doesn't panic:
+- A call is legal exactly when src/contents.stet says so, and leaves what that says. That file is
+  the rules, written for claims, and what it describes decides every byte of the volume.
+- Every volume is a sound file system. The bitmaps and link counts are right, no block has two
+  owners, every name leads to an inode that's in use, every such inode can be reached from the root,
+  no directory has a name twice, `.` and `..` are right, and whatever isn't in use is zero.
 - Your calls count as solving a puzzle exactly when they're all legal and leave the "after" bytes.
-  If any call on a line isn't legal, none of that line is kept. Which calls are legal, and what
-  each one writes, is only tested.
-- A puzzle has as many hidden calls as you asked for, and they turn "before" into "after".
-- The byte that's picked as the first mismatch is wrong, and every byte before it is right. The
-  words that explain it are only tested.
+- A puzzle has as many hidden calls as you asked for, they turn "before" into "after", and no fewer
+  legal calls can, with any paths and letters. src/proofs/board.stet has a map of that proof.
+- A hint's calls are a shortest answer from where you are, even if it was remembered. A hint only
+  says to take back your last call when no 8 calls would do, which is never so at the start. Once
+  you make a hint's first call, the next hint has one call fewer. So following the hints ends.
+- A prediction's bytes are the "before" bytes with your writes applied in order. `undo` drops just
+  the last write, and it's solved exactly when every byte is the "after" one.
 - In a prediction, a hint's bytes are all right, and at least one of them is one that you had wrong.
+- In both games, a line that's refused changes nothing, and any other line of calls or writes is
+  added whole. You're only praised when the puzzle is solved, and the line that solves it ends it.
+- The byte that's picked as the first mismatch is wrong, and every byte before it is right.
 
-Checked on every call:
-- The calls that a search finds for a hint are replayed from your position, and have to reach the
-  "after" bytes. It's proved that a later hint which reuses them still leads there.
+Checked on every call, so that a slip would be a panic and not a wrong answer:
+- The search's moves are given paths, names and letters, and those calls are replayed from your
+  position. They have to be legal, and reach the "after" bytes.
+- An operation that the search or the puzzle maker chooses has to name inodes and entries that are
+  in use. For your own calls, that's proved.
 
 Only tested:
-- That no shorter answer exists, which also makes each hint a step closer. The search is compared
-  with a plain breadth-first one, and with random calls.
+- That those checks pass, and that a search or the making of a puzzle ends, and how soon.
+- That the same options give the same puzzle. src/puzzle.tests records 506 seeds at every length.
+- That the rules which a student reads are the ones in src/contents.stet. The calls are compared
+  with a plain model that was written separately.
 - That the search, the making of random calls and the drawing give the same answers as their plain
   versions, in src/plain_*.tests, and that a remembered hint is the one that a new search would give.
-- That following the hints solves the puzzle, from random positions and at a real terminal.
-- That the calls behave as the rules say, and leave a sound file system. They're compared with a
-  plain model.
 - That the drawing shows every byte that isn't zero.
-- Reading what you type, keeping your prediction, and the replies and exit codes.
+- Reading what you type, and the replies and exit codes. That includes which volumes a reply draws
+  or compares, the words for a mismatch or a hint, and that each command does what `help` says.
+
+The true minimum is tested too, at every length up to 8, in src/minimum.tests. That shares nothing
+with the proof, so it still guards a change to the search while the proof is being mended. For a
+longer run, use `stet test src/minimum.tests --for 5m`.

@@ -6,7 +6,7 @@
 // taken, then something has to fill that gap for a while.
 import ./bits { has, is_in, items, size_is_count }
 import ./layout {
-  Inode, block_count, file_kind, free_kind, first_name_slot, inode_count, place_count, root,
+  Inode, block_count, file_kind, first_name_slot, free_kind, inode_count, place_count, root,
   slot_count,
 }
 import ./position { Goal, Inodes, Places, Position, name_places }

@@ -4,11 +4,11 @@
 // It has no names or letters, since neither affects where anything is put. A new entry is taken to
 // get the name that the goal has in its slot, if that name is free, and a new block the goal's
 // letter. Any answer can be relabeled to do that, so no length is missed.
-import ./bits { each_item, has, is_in, items }
+import ./bits { has, is_in, items }
 import ./contents { Contents, Node }
 import ./layout {
-  Block, Inode, Place, block_at, blocks_per_file, entry_at, first_name_slot, inode_count,
-  place_count, root, block_count, file_kind, directory_kind, free_kind, BlockIndex, slot_count,
+  Block, BlockIndex, Inode, Place, block_at, block_count, directory_kind, file_kind,
+  first_name_slot, free_kind, inode_count, place_count, root, slot_count,
 }
 import ./proofs/board { Board, Record, Spot, Tree }
 import ./volume { Volume }

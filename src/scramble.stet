@@ -3,7 +3,7 @@
 import random
 import ./bits { each_item }
 import ./calls { Call, Verb }
-import ./layout { Address, Name, directory_kind, file_kind, inode_count, slot_count }
+import ./layout { Address, directory_kind, file_kind, inode_count, slot_count }
 import ./volume { NewEntry, Operation, Volume }
 
 // Makes this many random calls on the volume, and returns them.

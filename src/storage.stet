@@ -2,10 +2,9 @@
 // what the volume holds, and leaves zeros wherever nothing is.
 import ./contents { Contents, Entry, Node }
 import ./layout {
-  Address, Block, Image, Inode, Letter, Place, bit_of, block_at, block_bitmap, block_count,
-  block_size, blocks_per_file, directory_kind, entry_size, file_kind, first_data_block, free_kind,
-  inode_bitmap, inode_count, inode_size, inode_table, kind_at, links_at, place_count, pointer_at,
-  slot_count, volume_size,
+  Address, Block, Image, Inode, Place, bit_of, block_at, block_bitmap, block_count, block_size,
+  directory_kind, entry_size, file_kind, first_data_block, free_kind, inode_bitmap, inode_count,
+  inode_size, inode_table, kind_at, links_at, place_count, pointer_at, slot_count, volume_size,
 }
 
 // Reads the bytes as src/layout.stet describes them.

@@ -4,8 +4,8 @@ import ./bits
 import ./contents { Contents, Entry }
 import ./layout {
   Address, Block, BlockIndex, Image, Inode, Letter, Name, Place, block_bitmap, block_of, block_size,
-  entry_size, free_kind, blocks_per_file, directory_kind, dot, dot_dot, entry_at, file_kind,
-  first_data_block, first_name_slot, inode_bitmap, inode_count, kind_at, links_at, pointer_at, root,
+  blocks_per_file, directory_kind, dot, dot_dot, entry_at, entry_size, file_kind, first_data_block,
+  first_name_slot, free_kind, inode_bitmap, inode_count, kind_at, links_at, pointer_at, root,
   slot_count,
 }
 import ./storage {

@@ -1,7 +1,13 @@
 // What a position of the search stands for, as lists in place of bits. This is only for claims.
 //
-// The proof that an answer is the shortest goes through it. Any calls that reach the goal give as
-// many moves that solve the board (relabeling.stet), and the search misses no such moves.
+// The proof that an answer is the shortest goes through it, in these files:
+//
+//   relabeling             any calls that reach the goal give moves that solve the board
+//   lower_bound, detours   a board takes at least as many moves as the estimate counts
+//   head_start             with no call to spare, a create, a mkdir or an append can go first
+//   position, compare      a position's bits stand for a board, which stands for the two volumes
+//   moves, estimate        the code's moves and counts are the board's
+//   search                 so the search rules out only what can't be solved
 import ../bits
 import ../calls { Call }
 import ../contents { Contents, Node }
