@@ -45,6 +45,16 @@ test "checking or quitting explains a shorter one" {
   expect reply_to(["append /a X", "check", "quit"]) == "Not solved."
 }
 
+test "a wrong bit is traced to the call that changed that bit, and not another in its byte" {
+  reply = reply_to(["create /b; create /c", "check"])
+  expect reply.contains("the bit for inode 2")
+  expect reply.ends_with("Your call 1, `create /b`, last changed it.")
+
+  untouched = reply_to(["create /b; unlink /b", "check"])
+  expect untouched.contains("the bit for inode 3")
+  expect untouched.ends_with("None of your calls changed it.")
+}
+
 test "a hint is a nudge, and then a call" {
   expect reply_to(["mkdir /q", "hint"])
     == "From here it takes 2 more calls.\nThe next can be create. Ask again to see it in full."

@@ -34,6 +34,12 @@ test "a missed change is traced to its call, and a needless one to none" {
   expect reply_to(["00 e0", "quit"]).ends_with("None of the calls changes it.")
 }
 
+test "a missed bit is traced to the call that changes that bit, and not another in its byte" {
+  reply = PredictGame.new(puzzle_of("", "create /a; mkdir /b")).first_mistake()
+  expect reply.contains("the bit for inode 1")
+  expect reply.ends_with("Call 1, `create /a`, last changes it.")
+}
+
 test "a hint is a nudge, and then a row" {
   expect reply_to(["10 fc", "hint"])
     == "Blocks 2, 4 and 5 aren't right yet.\nLook at the row at 24. Ask again to see its bytes."
