@@ -1,0 +1,74 @@
+// Reads each game's explanation of a wrong answer as a student would, and checks that it's true.
+import random
+import ./calls { Call }
+import ./explain_game { ExplainGame }
+import ./predict_game { PredictGame }
+import ./puzzle { CallCount, Puzzle }
+import ./scramble { scramble }
+import ./view
+import ./volume { Volume }
+
+fn number_after(reply: Str, words: Str, digits: Size) -> Int? {
+  Int((try reply.cut_text(words).1).first_bytes(digits).parse_digits(16) else panic("it's in hex"))
+}
+
+// Returns what a volume holds in the bit or the byte that the reply is about.
+fn subject_in(reply: Str, on: Volume) -> Int {
+  if number_after(reply, "the bit for inode ", 1) is some(inode) {
+    return on.bytes[0] >> (7 - inode) & 1
+  }
+
+  if number_after(reply, "the bit for block ", 1) is some(block) {
+    return on.bytes[0x10 + block / 8] >> (7 - block % 8) & 1
+  }
+
+  on.bytes[number_after(reply, "mismatch is at ", 2) else panic("it gives an address")]
+}
+
+// The call that's named has to change what the reply is about, and no later one may.
+fn check_blame(reply: Str, before: Volume, made: [Call]) {
+  var current = before, has_named_one = false
+  for position, call in made {
+    next = call.run(current)
+    is_changed = subject_in(reply, next) != subject_in(reply, current)
+    if reply.contains("all {position + 1}, `{call.text()}`, last") {
+      expect is_changed
+      has_named_one = true
+    } else if has_named_one or reply.contains("None of") {
+      expect not is_changed
+    }
+
+    current = next
+  }
+
+  expect has_named_one != reply.contains("None of")
+}
+
+test "wrong calls are traced to the last that changed what's wrong" (
+  seed: u32,
+  call_count: CallCount,
+  strays: u8,
+) {
+  puzzle = Puzzle.generate(seed, call_count)
+  var rng = random.new(seed), scratch = copy puzzle.before
+  made = scramble(edit scratch, strays % 16, edit rng)
+  var game = ExplainGame.new(puzzle)
+  _ = game.enter(calls.line_of(made))
+  if not game.is_solved() { check_blame(game.first_mistake(), puzzle.before, made) }
+}
+
+test "any wrong byte of a prediction is traced to the last call that changes what's wrong" (
+  seed: u32,
+  call_count: CallCount,
+) {
+  puzzle = Puzzle.generate(seed, call_count)
+  var rng = random.new(seed)
+  for at in 0..256 {
+    var guess = copy puzzle.after.bytes, game = PredictGame.new(puzzle)
+    guess[at] ^= u8(1 + rng.below(255)) >> rng.below(8)
+    _ = game.enter("00 {view.hex(guess)}")
+    if not game.is_solved() {
+      check_blame(game.first_mistake(), puzzle.before, puzzle.hidden)
+    }
+  }
+}
