@@ -75,7 +75,9 @@ pub ExplainGame is Game {
   fn first_mistake(self) -> Text {
     (actual, expected) = (@attempt.current.bytes, @attempt.puzzle.after.bytes)
     at = mismatch.first_mismatch(actual, expected) else panic("the puzzle isn't solved")
-    cause = match mismatch.last_change(@attempt.puzzle.before, @attempt.made, at) {
+    cause = match mismatch.last_change(
+      @attempt.puzzle.before, @attempt.made, actual, expected, at,
+    ) {
       some(position) =>
         "Your call {position + 1}, `{@attempt.made[position].text()}`, last changed it."
       none => "None of your calls changed it."

@@ -47,12 +47,20 @@ pub fn wrong_blocks(actual: Image, expected: Image) -> Text {
   sentence
 }
 
-// Returns the position of the last of these legal calls that changed a byte.
-pub fn last_change(before: Volume, made: [Call], at: Address) -> Size? {
+// Returns the position of the last of these legal calls that changed the field that `describe`
+// names. In a bitmap that's one bit, whose neighbors other calls may have changed since.
+pub fn last_change(
+  before: Volume,
+  made: [Call],
+  actual: Image,
+  expected: Image,
+  at: Address,
+) -> Size? {
+  mask = field_at(actual, expected, at).mask()
   var current = copy before, found: Size? = none
   for position, call in made {
     next = call.run(current) catch _ { panic("the calls are legal") }
-    if next.bytes[at] != current.bytes[at] { found = position }
+    if (next.bytes[at] ^ current.bytes[at]) & mask != 0 { found = position }
     current = next
   }
 
@@ -112,6 +120,11 @@ fn field_at(actual: Image, expected: Image, at: Address) -> Field {
   if offset % entry_size == 0 { :entry_name(slot) } else { :entry_inode(slot) }
 }
 
+// Returns which bits of its byte a field has.
+fn Field.mask(self) -> u8 {
+  if self is :inode_bit(item) | :block_bit(item) { layout.bit_of(item) } else { 0xff }
+}
+
 fn Field.title(self) -> Text {
   match self {
     :inode_bit(inode) => "the bit for inode {inode}"
@@ -128,9 +141,7 @@ fn Field.title(self) -> Text {
 
 fn Field.value(self, byte: u8) -> Text {
   match self {
-    :inode_bit(item) | :block_bit(item) => {
-      if byte & layout.bit_of(item) == 0 { "free" } else { "in use" }
-    }
+    :inode_bit(_) | :block_bit(_) => if byte & @mask() == 0 { "free" } else { "in use" }
     :kind(_) => view.kind_text(byte)
     :links(_) => Int(byte).with_noun("link")
     :pointer(_, _) => if byte == 0 { "no block" } else { "block {Int(byte).hex(1)}" }

@@ -53,6 +53,7 @@ test "the wrong blocks are listed" {
 
 test "a byte is traced to the last call that changed it" {
   made = calls.parse_all("create /a; link /a /b; append /a X")
-  expect last_change(Volume.new(), made, 0x25) == 1
-  expect last_change(Volume.new(), made, 0x21) is none
+  actual = calls.run_all(Volume.new(), made).bytes
+  expect last_change(Volume.new(), made, actual, made_by("create /a").bytes, 0x25) == 1
+  expect last_change(Volume.new(), made, actual, made_by("mkdir /a").bytes, 0x21) is none
 }

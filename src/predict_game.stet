@@ -59,7 +59,7 @@ pub PredictGame is Game {
   fn first_mistake(self) -> Text {
     (guess, puzzle) = (@prediction.bytes, @prediction.puzzle)
     at = mismatch.first_mismatch(guess, @goal()) else panic("the puzzle isn't solved")
-    cause = match mismatch.last_change(puzzle.before, puzzle.hidden, at) {
+    cause = match mismatch.last_change(puzzle.before, puzzle.hidden, guess, @goal(), at) {
       some(position) => "Call {position + 1}, `{puzzle.hidden[position].text()}`, last changes it."
       none => "None of the calls changes it."
     }
