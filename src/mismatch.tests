@@ -38,6 +38,17 @@ test "each kind of byte is named, along with what it holds" {
   ]
 }
 
+test "a slot whose name was cleared, but not its inode, is said to be free" {
+  expected = made_by("create /a; unlink /a").bytes
+  var actual = copy expected
+  actual[0x45] = 1
+  expect explanation(actual, expected) == [
+    "The first mismatch is at 45, in block 4: the inode in slot 2.",
+    "You have 01 (inode 1), and it should be 00 (a free slot).",
+    "A slot with no name has no inode either. Removing a name zeroes both bytes.",
+  ]
+}
+
 test "any wrong byte can be explained" (at: Address, byte: u8) {
   expected = made_by("create /a; append /a X; mkdir /b").bytes
   var actual = copy expected
