@@ -2,6 +2,7 @@
 import random
 import ./calls { Call }
 import ./explain_game { ExplainGame }
+import ./mismatch
 import ./predict_game { PredictGame }
 import ./puzzle { CallCount, Puzzle }
 import ./scramble { scramble }
@@ -70,5 +71,54 @@ test "any wrong byte of a prediction is traced to the last call that changes wha
     if not game.is_solved() {
       check_blame(game.first_mistake(), puzzle.before, puzzle.hidden)
     }
+  }
+}
+
+// Returns what each byte of a volume may be said to hold, by following the volume's own structure.
+fn meanings(on: Volume) -> List<Text> {
+  var said: List<Text> = List.filled(256, "nothing")
+  for inode in 0..8 {
+    at = 0x20 + 4 * inode
+    said[at] = ["free", "file", "dir"][on.kind(inode)]
+    said[at + 1] = Int(on.bytes[at + 1]).with_noun("link")
+    for index in 0..2 {
+      block = on.block(inode, index)
+      said[at + 2 + index] = if block == 0 { "no block" } else { "block {block.hex(1)}" }
+      if block != 0 and on.is_file(inode) { said[16 * block] = "{Char(on.bytes[16 * block])}" }
+    }
+
+    if not on.is_directory(inode) { continue }
+    for slot in 0..8 {
+      entry = on.entry_in(8 * inode + slot)
+      if on.bytes[entry] == 0 {
+        said[entry..entry + 2].fill("a free slot")
+      } else {
+        said[entry] = if slot == 1 { ".." } else { "{Char(on.bytes[entry])}" }
+        said[entry + 1] = "inode {on.inode_in(entry)}"
+      }
+    }
+  }
+
+  said
+}
+
+test "what any byte should be is put in words that are true of the right volume" (
+  seed: u32,
+  call_count: u8,
+) {
+  var rng = random.new(seed), right = Volume.new()
+  _ = scramble(edit right, call_count % 40, edit rng)
+  for at, meaning in meanings(right) {
+    var guess = copy right.bytes
+    guess[at] ^= u8(1) << rng.below(8)
+    reply = mismatch.describe(guess, right.bytes, at)
+    said = (reply.cut_text("it should be ").1 else "").lines()[0]
+    wanted = if at is 0x00 | 0x10 | 0x11 {
+      ["free", "in use"][subject_in(reply, right)][..]
+    } else {
+      meaning[..]
+    }
+
+    expect said == "{view.hex([right.bytes[at]])} ({wanted})."
   }
 }
