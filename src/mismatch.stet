@@ -90,6 +90,7 @@ type Field =
   | pointer(inode: Size, index: Size)
   | entry_name(slot: Size)
   | entry_inode(slot: Size)
+  | free_entry_inode(slot: Size)
   | letter
   | unused
 
@@ -117,7 +118,8 @@ fn field_at(actual: Image, expected: Image, at: Address) -> Field {
   }
 
   slot = offset / entry_size
-  if offset % entry_size == 0 { :entry_name(slot) } else { :entry_inode(slot) }
+  if offset % entry_size == 0 { return :entry_name(slot) }
+  if expected[at - 1] == 0 { :free_entry_inode(slot) } else { :entry_inode(slot) }
 }
 
 // Returns which bits of its byte a field has.
@@ -133,7 +135,7 @@ fn Field.title(self) -> Text {
     :links(inode) => "inode {inode}'s link count"
     :pointer(inode, index) => "inode {inode}'s {if index == 0 { "first" } else { "second" }} block"
     :entry_name(slot) => "the name in slot {slot}"
-    :entry_inode(slot) => "the inode in slot {slot}"
+    :entry_inode(slot) | :free_entry_inode(slot) => "the inode in slot {slot}"
     :letter => "a file's data"
     :unused => "a byte that isn't in use"
   }
@@ -147,6 +149,7 @@ fn Field.value(self, byte: u8) -> Text {
     :pointer(_, _) => if byte == 0 { "no block" } else { "block {Int(byte).hex(1)}" }
     :entry_name(_) => if byte == 0 { "a free slot" } else { view.name_text(byte) }
     :entry_inode(_) => "inode {byte}"
+    :free_entry_inode(_) => if byte == 0 { "a free slot" } else { "inode {byte}" }
     :letter | :unused => {
       if byte == 0 { "nothing" } else if byte.is_letter() { "{Char(byte)}" } else { "?" }
     }
@@ -166,6 +169,8 @@ fn Field.rule(self) -> Str {
     :entry_inode(1) => "The entry .. holds the parent's inode, and changes if the directory moves."
     :entry_inode(_) =>
       "create and mkdir give a name a new inode. link and rename reuse the old one."
+    :free_entry_inode(_) =>
+      "A slot with no name has no inode either. Removing a name zeroes both bytes."
     :letter => "append puts its letter in the first byte of the new block."
     :unused => "Whatever isn't in use is zero, and whatever is freed is zeroed."
   }
