@@ -12,6 +12,13 @@ echo hint > typed
 exits_with 2 < typed >&-
 grep -qF 'standard output' errors
 
+for words in rules --help 'explain --help'; do
+  code=0
+  "$PROGRAM" $words 2> errors >&- || code=$?
+  [ "$code" = 2 ]
+  grep -qF 'standard output' errors
+done
+
 exits_with 2 < . > out
 grep -qF 'standard input' errors
 
