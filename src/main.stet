@@ -30,6 +30,9 @@ Options is cli.Cli { seed as "-s --seed N", calls as "-n --calls N" }
 const random_seeds = 1_000_000
 
 fn main() -> u8 {
+  // Any code but 2 means that all that was printed has been written.
+  claim if result != 2 { after Console.print(_) returned _ { console.flush returned _ } }
+
   command = read_command() catch e { return cli.report(e) }
   is_solved = match command {
     :explain(options) => play(ExplainGame.new(announce_puzzle(options)))
