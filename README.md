@@ -35,7 +35,8 @@ legal calls that give the same bytes are right. Here's part of `explain --seed 3
 
 At the prompt you can also type `check`, `mine`, `show`, `undo`, `reset`, `answer`, `rules`, `help`
 or `quit`. An answer can be piped in too. The exit code is 0 if the puzzle was solved, 1 if it
-wasn't, and 2 for a bad option, unreadable input or lost output.
+wasn't, and 2 for a bad option, unreadable input or lost output. A closed pipe, as with `| head`,
+ends it quietly with 141.
 
     echo 'append /u N' | tmp/main explain --seed 3 --calls 1
     echo "10 fe; 27 06; 60 'N'" | tmp/main predict --seed 3 --calls 1

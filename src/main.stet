@@ -31,8 +31,21 @@ const random_seeds = 1_000_000
 
 fn main() -> u8 {
   // Any code but 2 means that all that was printed has been written.
-  claim if result != 2 { after Console.print(_) returned _ { console.flush returned _ } }
+  claim if result != 2 {
+    after Console.print(_) returned _ { console.flush returned _ }
+  }
 
+  {
+    code = run()
+    console.flush()
+    code
+  } catch e {
+    io.report(2, "whichcall: {e}")
+  }
+}
+
+// Returns the exit code.
+fn run() -> u8 {
   command = read_command() catch e { return cli.report(e) }
   is_solved = match command {
     :explain(options) => play(ExplainGame.new(announce_puzzle(options)))
@@ -41,8 +54,6 @@ fn main() -> u8 {
       Console.print(rules.text())
       return 0
     }
-  } catch e {
-    return io.report(2, "whichcall: {e}")
   }
 
   if is_solved { 0 } else { 1 }
@@ -51,7 +62,10 @@ fn main() -> u8 {
 // Setting up cli's parser takes about a tenth of a whole session, so the usual forms go without it.
 fn read_command() -> Command {
   arguments = Env.args()
-  usual_command(arguments.map(argument => argument[..])) else cli.read<Command>("whichcall")
+  if usual_command(arguments.map(argument => argument[..])) is some(command) { return command }
+
+  // If cli printed the help itself, it would exit before main could check that it was written.
+  cli.read<Command>("whichcall", prints_help: false)
 }
 
 // Reads a command such as `explain --seed 7 --calls 5`, and returns none for anything unusual.
@@ -94,6 +108,5 @@ fn play<G: Game>(take game: G) -> Bool {
   })
 
   if not conversation.is_over { Console.print(conversation.finish()) }
-  console.flush()
   conversation.game.is_solved()
 }
