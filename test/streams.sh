@@ -22,6 +22,11 @@ done
 exits_with 2 < . > out
 grep -qF 'standard input' errors
 
-# It doesn't read its own replies.
+# It doesn't read its own replies. If it did, it would never stop, so files are kept small.
+ulimit -f 1000
 exits_with 1 < typed >> typed
 [ "$(grep -c 'Nothing changed' typed)" = 0 ]
+
+printf 'a name\nhint\n' > typed
+{ read -r name; exits_with 2; } < typed >> typed
+grep -qF 'the same file' errors
