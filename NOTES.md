@@ -29,3 +29,5 @@
   stopping. A wrong prediction is explained only on `check` and on stopping.
 - `undo` takes back one call or one write, even if its line had several.
 - `answer` ends the puzzle as unsolved.
+- Replies may be added to the file that the answer is read from. But if that file is partly read
+  already, or is open for writing too, the program stops with 2 rather than read its own replies.

@@ -2,19 +2,33 @@
 //
 // It reads what an io.Reader would. But its buffer is on the stack, since setting up the heap for
 // large blocks takes about a tenth of a whole session.
+import error
 import io
 
 const buffer_size = 1024
 const byte_order_mark = "\u{feff}"
 
+// Every puzzle is longer than this, and is written before the first read. So a shorter read isn't
+// from the output, which saves a lookup that would add about a fifth to a whole session.
+const suspect_size = 512
+
 // Passes each line of standard input to `handle`, without its ending, while that returns true.
 pub fn read_lines(handle: fn([u8]) -> Bool) {
   // A file is only read up to the size that it has now, in case the replies are being added to it.
-  var unread = if Stdin.stat_file() is :ok(stat) { Int(stat.size) } else { Int.max_value() }
+  // There's no such size for one that's partly read or open for writing, so that can't take them.
+  file_size = if Stdin.stat_file() is :ok(stat) { Int(stat.size) } else { none }
+  var unread = file_size else Int.max_value(), is_safe = file_size is not none
   var buffer = [u8(0); buffer_size], line = List<u8>(), is_first = true
   while unread > 0 {
     size = read_into(edit buffer[..min(unread, buffer_size)]) else break
     unread -= size
+    if size >= suspect_size and not is_safe {
+      if is_output_file() {
+        fail error.other("standard input and output are the same file")
+      }
+
+      is_safe = true
+    }
 
     var rest = buffer[..size]
     while rest.find('\n') is some(end) {
@@ -29,6 +43,13 @@ pub fn read_lines(handle: fn([u8]) -> Bool) {
   }
 
   if not line.is_empty() { _ = handle(without_mark(line, is_first)) }
+}
+
+// Input that can't be looked up by name may still be fine to read.
+fn is_output_file() -> Bool {
+  (io.stat("/dev/stdin")?.kind == :file and io.is_same_file("/dev/stdin", "/dev/stdout")) catch _ {
+    false
+  }
 }
 
 fn without_mark(line: [u8], is_first: Bool) -> [u8] {

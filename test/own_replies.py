@@ -7,14 +7,15 @@ import socket
 import subprocess
 from pathlib import Path
 
-TYPED = b"a name\nhint\n"
+# This is long enough for the program to ask where it comes from.
+TYPED = b"a name\n" + b"hint\n" * 200
 
 # A program that did read them would never stop.
 resource.setrlimit(resource.RLIMIT_FSIZE, (500_000, 500_000))
 
 
 def run(game, source, sink):
-    command = [os.environ["PROGRAM"], game, "--seed", "3"]
+    command = [os.environ["PROGRAM"], game, "--seed", "3", "--calls", "1"]
     return subprocess.run(command, stdin=source, stdout=sink, stderr=subprocess.PIPE, timeout=20)
 
 
@@ -45,7 +46,7 @@ for case in itertools.product(["explain", "predict"], ["rb", "r+b"], [0, 7, len(
 
 # A socket or a device can be both input and output, since what's written isn't read back.
 ours, theirs = socket.socketpair()
-ours.sendall(b"rmdir /p; append /z U; mkdir /b\n")
+ours.sendall(TYPED + b"append /u N\n")
 assert run("explain", theirs, theirs).returncode == 0
 with open(os.devnull, "r+b") as device:
     assert run("explain", device, device).returncode == 1
