@@ -9,6 +9,10 @@
   produces the shown bytes. The student is told that there's a shorter one.
 - May a hint say to take a call back? Here it does, but only when it would take more than 8 calls
   to finish from the student's position.
+- Is there a limit on an answer's length? Here there's none. `undo` replays the whole answer, so a
+  piped one of 40,000 calls and as many undos takes half a minute. A limit would bound that.
+- Should the sample under an `explain` puzzle be legal? Here it only shows how calls are written,
+  and is refused on every volume, since it appends to a file that it hasn't created.
 
 ## Rules that must always hold
 1. If my calls are legal and produce the bytes shown, I'm told that I'm right, whatever the hidden
@@ -16,6 +20,7 @@
 2. When a puzzle says that it takes N calls, N calls can do it, and fewer can't.
 3. If I keep following the hints, from wherever I've got to, I solve the puzzle.
 4. When I'm wrong, the byte that I'm pointed to really is wrong, and every byte before it is right.
+   The call that I'm pointed to is the last that changed that byte, or in a bitmap that bit.
 5. Every volume that I'm shown is a sound file system, and none of its bytes is hidden from me.
 6. A line that's refused changes nothing.
 7. The same seed and number of calls always give me the same puzzle, in both games and in every

@@ -46,7 +46,7 @@ src/search.stet is an iterative deepening A* search. It works on src/position.st
 a volume in a few words of bits, and src/estimate.stet guides it, by counting the calls that the
 remaining differences are sure to need. A student who follows the hints costs only one search, since
 its answer is remembered. In 23 million random positions a search took 3 µs on average, and the
-slowest 56 ms. There's no proved bound.
+slowest 56 ms. A hunt for slow positions reached 64 ms. There's no proved bound.
 
 bench/class.py times a class of students who make mistakes and ask for hints. A whole session takes
 about 0.4 ms, of which over half goes on starting any process at all.
@@ -70,9 +70,11 @@ Proved, for code that returns and doesn't panic:
 - A prediction's bytes are the "before" bytes with your writes applied in order. `undo` drops just
   the last write, and it's solved exactly when every byte is the "after" one.
 - In a prediction, a hint's bytes are all right, and at least one of them is one that you had wrong.
-- In both games, a line that's refused changes nothing, and any other line of calls or writes is
-  added whole. You're only praised when the puzzle is solved, and the line that solves it ends it.
+- In both games, a line that's refused changes nothing, and the calls or writes that a game accepts
+  are all added. You're only praised when the puzzle is solved, and the line that solves it ends it.
 - The byte that's picked as the first mismatch is wrong, and every byte before it is right.
+- If it finishes a puzzle or prints the rules, and doesn't exit with 2, it has checked that all of
+  its output was written.
 
 Checked on every call, so that a slip would be a panic and not a wrong answer:
 - The search's moves are given paths, names and letters, and those calls are replayed from your
@@ -88,8 +90,10 @@ Only tested:
 - That the search, the making of random calls and the drawing give the same answers as their plain
   versions, in src/plain_*.tests, and that a remembered hint is the one that a new search would give.
 - That the drawing shows every byte that isn't zero.
-- Reading what you type, and the replies and exit codes. That includes which volumes a reply draws
-  or compares, the words for a mismatch or a hint, and that each command does what `help` says.
+- That an explanation rightly says what a byte should be, and which call last changed what's wrong.
+- Reading what you type, and the replies and exit codes. That includes handing your whole line to
+  the game, which volumes a reply draws or compares, the words for a hint, and that each command,
+  even `undo`, does what `help` says.
 
 The true minimum is tested too, at every length up to 8, in src/minimum.tests. That shares nothing
 with the proof, so it still guards a change to the search while the proof is being mended. For a
