@@ -1,6 +1,7 @@
 // These tests run the real main on a simulated machine.
 import server/scenarios { run_command }
 import ./calls
+import ./samples { sample_in }
 import ./view { Column }
 
 fn with_tool(scene: fn()) { scenarios.run(main, autostart: false, scene) }
@@ -95,5 +96,37 @@ test "both games set the puzzle that the options name" with scenarios {
       expect shown.starts_with("Puzzle --seed {seed} --calls {count}\n")
       expect shown.contains(drawing) and shown.contains("{calls.line_of(puzzle.hidden)}\n")
     }
+  })
+}
+
+// Returns the exit code, and all that's printed after the puzzle and its first prompt.
+fn replies_to(arguments: Str, input: Str) -> (Int, Text) {
+  question = run_command(arguments).stdout.trim_suffix("Not solved.\n")
+  result = run_command(arguments, input: input)
+  expect result.stdout.starts_with(question) and result.stderr == ""
+  (result.exit_code, result.stdout.trim_prefix(question))
+}
+
+test "the sample is under the puzzle, and is shown again with it" with scenarios {
+  with_tool(() => {
+    sample = "Write them like `mkdir /a; create /a/b; append /a/b X`, or type `help`."
+    result = run_command("explain --seed 3 --calls 1", input: "show\n")
+    expect result.exit_code == 1 and result.stdout.lines().count(line => line == sample) == 2
+  })
+}
+
+test "the sample's calls are made, unless its name is taken" with scenarios {
+  with_tool(() => {
+    typed = "{sample_in(run_command("explain --seed 3 --calls 1").stdout)}\n"
+    mistake = """
+      Not yet. The first mismatch is at 00, in block 0: the bit for inode 3.
+      You have f8 (in use), and it should be e0 (free).
+      create and mkdir take the lowest free inode. Losing its last name frees it.
+      Your call 1, `mkdir /a`, last changed it.
+      """
+    expect replies_to("explain --seed 3 --calls 1", typed) == (1, "{mistake}\n\nNot solved.\n")
+
+    refusal = "Nothing changed: `mkdir /a` isn't legal here: the new name is already taken."
+    expect replies_to("explain --seed 10 --calls 3", typed) == (1, "{refusal}\n\nNot solved.\n")
   })
 }

@@ -13,6 +13,12 @@ pub fn puzzle_of(setup: Str, hidden: Str) -> Puzzle {
   Puzzle.of(made_by(setup), calls.parse_all(hidden)) else panic("the hidden calls are the shortest")
 }
 
+// Returns the line that a question gives to show how an answer is written.
+pub fn sample_in(question: Str) -> Text {
+  rest = question.cut_text(" like `").1 else panic("every question has a sample")
+  rest.cut('`').0
+}
+
 // Makes random calls with so few names and letters that they often get in each other's way.
 pub fn tangle(edit current: Volume, count: Size, edit rng: random.Rng) {
   var made = 0
