@@ -1,12 +1,28 @@
 // The puzzle in which a student sees the volume before and after, and names the calls.
 import ./attempt { Attempt }
 import ./calls { Call, Rejected, Verb }
+import ./contents { Contents }
+import ./layout { Block, Inode, free_kind, root }
 import ./mismatch
 import ./puzzle { Puzzle, max_calls }
 import ./session { Game }
 import ./view { Column }
 
 const list_of_calls = "The calls are {Verb.all.map(verb => verb.name).join(", ")}."
+const sample = "mkdir /a; append /a/b X; rename /a /c"
+const sample_calls: List<Call> = calls.parse_all(sample)
+
+// The sample is legal wherever there's no /a, and a root slot, two inodes and two blocks are free.
+pub proof fn sample_is_legal(held: Contents, inodes: [Inode; 2], blocks: [Block; 2]) {
+  require held.is_sound(), held.place_for(root, 'a') is not none
+  require inodes[0] != inodes[1], every inode in inodes { held.nodes[inode].kind == free_kind }
+  require blocks[0] != blocks[1], every block in blocks { not held.uses_block(block) }
+  claim are_legal(sample_calls, held)
+}
+
+spec fn are_legal(line: [Call], held: Contents) -> Bool {
+  line.is_empty() or (line[0].effect(held) is some(next) and are_legal(line[1..], next))
+}
 
 pub type ExplainGame { attempt: Attempt }
   claim every method { @attempt.puzzle == old @attempt.puzzle }
@@ -22,7 +38,7 @@ pub ExplainGame is Game {
     print(
       "\nWhich calls did that? It takes {@minimum().with_noun("call")}, and any that give these bytes are right."
     )
-    print("Write them like `mkdir /a; append /a/b X; rename /a /c`, or type `help`.")
+    print("Write them like `{sample}`, or type `help`.")
     print(list_of_calls)
   }
 

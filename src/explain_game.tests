@@ -1,4 +1,5 @@
-import ./samples { puzzle_of }
+import ./layout { block_bitmap, inode_bitmap, root }
+import ./samples { puzzle_of, sample_in }
 
 // Returns the reply to the last of these lines.
 fn reply_to(lines: [Str]) -> Text {
@@ -82,3 +83,36 @@ test "control characters aren't echoed" {
 }
 
 test "giving up shows the hidden calls" { expect reply_to(["answer"]) == hidden_calls }
+
+// Types the sample that a puzzle shows, and returns whether its calls were made.
+fn makes_sample(shown: Puzzle) -> Bool {
+  var conversation = session.start(ExplainGame.new(shown))
+  typed = sample_in(conversation.respond("show"))
+  is_refused = conversation.respond(typed).starts_with("Nothing changed: ")
+  expect calls.line_of(conversation.game.attempt.made) == if is_refused { "" } else { typed }
+  not is_refused
+}
+
+test "the sample is made wherever there's no /a and there's room" (
+  seed: Int,
+  count: puzzle.CallCount,
+) {
+  shown = Puzzle.generate(seed, count)
+  (before, bytes) = (shown.before, shown.before.bytes)
+  free_inodes = (~bytes[inode_bitmap]).count_ones()
+  free_blocks = (~bytes[block_bitmap]).count_ones() + (~bytes[block_bitmap + 1]).count_ones()
+  has_room = before.first_free_entry(root) is not none and free_inodes >= 2 and free_blocks >= 2
+  expect makes_sample(shown) == (before.find_entry(root, 'a') is none and has_room)
+}
+
+test "the sample needs just a slot in the root, two inodes and two blocks" {
+  five_files = "create /b; create /c; create /d; create /e; create /f"
+  eight_blocks = "append /b X; append /c X; append /d X; append /e X; ".repeat(2)
+  crowded = "{five_files}; {eight_blocks}append /f X"
+  expect makes_sample(puzzle_of(crowded, "unlink /b"))
+
+  no_slot = "{crowded}; link /b /g"
+  one_inode = "create /b; mkdir /c; create /c/d; create /c/e; create /c/f; create /c/g"
+  one_block = "{crowded}; append /f X"
+  expect not makes_sample(puzzle_of(each(no_slot, one_inode, one_block), "unlink /b"))
+}

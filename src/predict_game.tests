@@ -1,4 +1,4 @@
-import ./samples { puzzle_of }
+import ./samples { puzzle_of, sample_in }
 
 // Returns the reply to the last of these lines.
 fn reply_to(lines: [Str]) -> Text {
@@ -95,4 +95,10 @@ test "the prediction is what was typed, whatever was refused or taken back" (
     expect conversation.is_over == (history.last() == puzzle.after.bytes)
     if conversation.is_over { return }
   }
+}
+
+test "the sample is written in every puzzle" (seed: Int, count: puzzle.CallCount) {
+  var conversation = session.start(PredictGame.new(Puzzle.generate(seed, count)))
+  typed = sample_in(conversation.respond("show"))
+  expect conversation.respond(typed) == "2 changes written."
 }
