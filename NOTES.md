@@ -11,8 +11,6 @@
   to finish from the student's position.
 - Is there a limit on an answer's length? Here there's none. `undo` replays the whole answer, so a
   piped one of 40,000 calls and as many undos takes half a minute. A limit would bound that.
-- Should the sample under an `explain` puzzle be legal? Here it only shows how calls are written,
-  and is refused on every volume, since it appends to a file that it hasn't created.
 
 ## Rules that must always hold
 1. If my calls are legal and produce the bytes shown, I'm told that I'm right, whatever the hidden
@@ -25,8 +23,12 @@
 6. A line that's refused changes nothing.
 7. The same seed and number of calls always give me the same puzzle, in both games and in every
    release.
+8. If I type the sample that the program printed, on a volume that has no /a and has room for it,
+   all of its calls are made.
 
 ## Other rules
+- Every `explain` puzzle has the same sample. It needs a free slot in the root, two free inodes and
+  two free blocks. Without those, or if /a is taken, it's refused like any other line.
 - A path's leading slash is optional, and `.` and `..` can't be used in one. C's punctuation, as in
   `link("/a", "/b")`, is ignored.
 - A line is judged by where it ends, and the puzzle ends as soon as a line leaves the right bytes.

@@ -62,6 +62,8 @@ Proved, for code that returns and doesn't panic:
   owners, every name leads to an inode that's in use, every such inode can be reached from the root,
   no directory has a name twice, `.` and `..` are right, and whatever isn't in use is zero.
 - Your calls count as solving a puzzle exactly when they're all legal and leave the "after" bytes.
+- The sample calls under an `explain` puzzle are legal on every volume that has no /a, a free slot
+  in the root, two free inodes and two free blocks.
 - A puzzle has as many hidden calls as you asked for, they turn "before" into "after", and no fewer
   legal calls can, with any paths and letters. src/proofs/board.stet has a map of that proof.
 - A hint's calls are a shortest answer from where you are, even if it was remembered. A hint only
@@ -91,6 +93,7 @@ Only tested:
   versions, in src/plain_*.tests, and that a remembered hint is the one that a new search would give.
 - That the drawing shows every byte that isn't zero.
 - That an explanation rightly says what a byte should be, and which call last changed what's wrong.
+- That each game prints its sample, and takes it when you type it back.
 - Reading what you type, and the replies and exit codes. That includes handing your whole line to
   the game, which volumes a reply draws or compares, the words for a hint, and that each command,
   even `undo`, does what `help` says.

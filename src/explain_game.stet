@@ -9,7 +9,7 @@ import ./session { Game }
 import ./view { Column }
 
 const list_of_calls = "The calls are {Verb.all.map(verb => verb.name).join(", ")}."
-const sample = "mkdir /a; append /a/b X; rename /a /c"
+const sample = "mkdir /a; create /a/b; append /a/b X"
 const sample_calls: List<Call> = calls.parse_all(sample)
 
 // The sample is legal wherever there's no /a, and a root slot, two inodes and two blocks are free.
@@ -18,6 +18,21 @@ pub proof fn sample_is_legal(held: Contents, inodes: [Inode; 2], blocks: [Block;
   require inodes[0] != inodes[1], every inode in inodes { held.nodes[inode].kind == free_kind }
   require blocks[0] != blocks[1], every block in blocks { not held.uses_block(block) }
   claim are_legal(sample_calls, held)
+
+  directory = held.free_inode() else return
+  after_mkdir = held.mkdir(root, 'a') else return
+  prove calls.inode_of(after_mkdir, ['a']) == directory
+  prove after_mkdir.find(directory, 0) is not none
+  prove after_mkdir.create(directory, 'b') is not none
+
+  after_create = after_mkdir.create(directory, 'b') else return
+  prove calls.inode_of(after_create, ['a']) == directory
+  prove calls.inode_of(after_create, ['a', 'b']) == after_mkdir.free_inode()
+  prove every block in blocks {
+    held.free_block() == block or not after_create.uses_block(block)
+  }
+
+  prove sample_calls[2].effect(after_create) is not none
 }
 
 spec fn are_legal(line: [Call], held: Contents) -> Bool {
