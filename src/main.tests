@@ -130,3 +130,27 @@ test "the sample's calls are made, unless its name is taken" with scenarios {
     expect replies_to("explain --seed 10 --calls 3", typed) == (1, "{refusal}\n\nNot solved.\n")
   })
 }
+
+test "a right answer may end in a carriage return" with scenarios {
+  with_tool(() => {
+    praise = "Right! That's just what happened.\n"
+    expect replies_to("explain --seed 3 --calls 1", "append /u N\r") == (0, praise)
+
+    progress = """
+      1 call made. Blocks 0, 1, 2, 4, 5 and 6 aren't right yet.
+
+      2 calls made. Blocks 0, 1, 2, 4 and 6 aren't right yet.
+      """
+    expect replies_to("explain --seed 3 --calls 3", "rmdir /p\r\nappend /z U\r\nmkdir /b\r")
+      == (0, "{progress}\n\n{praise}")
+    expect replies_to("predict --seed 3 --calls 1", "10 fe\r\n27 06\r\n60 'N'\r")
+      == (0, "1 change written.\n\n2 changes written.\n\nRight! Every byte matches.\n")
+  })
+}
+
+test "a carriage return in the middle of a line doesn't end it" with scenarios {
+  with_tool(() => {
+    expect replies_to("explain --seed 3 --calls 1", "create /a\rcreate /b\r")
+      == (1, "Nothing changed: write that call as `create PATH`.\n\nNot solved.\n")
+  })
+}
