@@ -154,3 +154,34 @@ test "a carriage return in the middle of a line doesn't end it" with scenarios {
       == (1, "Nothing changed: write that call as `create PATH`.\n\nNot solved.\n")
   })
 }
+
+table Typed       | text: Str {
+  right_call      | "append /u N"
+  wrong_call      | "create /a"
+  right_bytes     | "10 fe; 27 06; 60 'N'"
+  wrong_byte      | "10 00"
+  command         | "hint"
+  semicolon       | ";"
+  space           | " "
+  line_feed       | "\n"
+  carriage_return | "\r"
+  mark            | "\u{feff}"
+}
+
+test "an answer fares the same with or without its last line feed" (pieces: List<Typed>)
+    with scenarios {
+  answer = pieces.map(piece => piece.text).join("")
+
+  // Another line feed here would be a blank line of its own, which only gets a prompt.
+  has_last_line = not answer.is_empty() and not answer.ends_with("\n")
+  with_tool(() => {
+    for game in ["explain", "predict"] {
+      arguments = "{game} --seed 3 --calls 1"
+      (bare, ended) = (replies_to(arguments, answer), replies_to(arguments, "{answer}\n"))
+      if has_last_line { expect bare == ended }
+      expect bare.0 == ended.0 and without_blanks(bare.1) == without_blanks(ended.1)
+    }
+  })
+}
+
+fn without_blanks(text: Str) -> List<Str> { text.lines().filter(line => not line.is_empty()) }

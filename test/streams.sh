@@ -22,6 +22,15 @@ done
 exits_with 2 < . > out
 grep -qF 'standard input' errors
 
+# A file ends at its size and a pipe when it's closed. Neither needs its last line feed.
+answer='rmdir /p\r\nappend /z U\r\nmkdir /b\r'
+printf "$answer\n" | exits_with 0 > expected
+printf "$answer" | exits_with 0 > out
+cmp out expected
+printf "$answer" > saved
+exits_with 0 < saved > out
+cmp out expected
+
 # It doesn't read its own replies. If it did, it would never stop, so files are kept small.
 ulimit -f 1000
 exits_with 1 < typed >> typed

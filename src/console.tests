@@ -1,0 +1,40 @@
+import system { FakeStdin, FakeStdout }
+
+with Stdout = FakeStdout.new()
+
+table Piece       | text: Str {
+  letter          | "x"
+  line_feed       | "\n"
+  carriage_return | "\r"
+  mark            | "\u{feff}"
+}
+
+// Returns the lines that are read from input that arrives a few bytes at a time.
+fn lines_read(input: Str, read_size: Size) -> List<Text> {
+  var keyboard = FakeStdin.new([]), lines = List<Text>()
+  for at in 0..input.size by read_size {
+    keyboard.after(Duration.from_ms(at + 1), input.bytes[at..].first_items(read_size))
+  }
+
+  with Stdin = edit keyboard {
+    read_lines(line => {
+      lines.push(line.utf8_lossy())
+      true
+    })
+  }
+
+  lines
+}
+
+type ReadSize = Int where 1 <= it <= 64
+
+test "input has the same lines with or without its last line feed" (
+  pieces: List<Piece>,
+  read_size: ReadSize,
+) {
+  input = pieces.map(piece => piece.text).join("")
+  ended = if input.is_empty() or input.ends_with("\n") { input } else { "{input}\n" }
+  expected = ended.lines().map(line => copy line)
+  expect lines_read(ended, read_size) == expected
+  expect lines_read(input, read_size) == expected
+}
