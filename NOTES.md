@@ -25,12 +25,17 @@
    release.
 8. If I type the sample that the program printed, on a volume that has no /a and has room for it,
    all of its calls are made.
+9. My answer gets the same replies and the same exit code whether or not its last line feed is there.
 
 ## Other rules
 - Every `explain` puzzle has the same sample. It needs a free slot in the root, two free inodes and
   two free blocks. Without those, or if /a is taken, it's refused like any other line.
 - A path's leading slash is optional, and `.` and `..` can't be used in one. C's punctuation, as in
   `link("/a", "/b")`, is ignored.
+- One carriage return is dropped before a line feed, or at the very end of the input. Any other is
+  part of its line, and doesn't end it.
+- A blank line gets no reply, only another prompt. Unless input is from a terminal, a prompt is an
+  empty line.
 - A line is judged by where it ends, and the puzzle ends as soon as a line leaves the right bytes.
 - A wrong sequence of calls is explained when it reaches the stated length, on `check`, and on
   stopping. A wrong prediction is explained only on `check` and on stopping.

@@ -94,6 +94,7 @@ Only tested:
 - That the drawing shows every byte that isn't zero.
 - That an explanation rightly says what a byte should be, and which call last changed what's wrong.
 - That each game prints its sample, and takes it when you type it back.
+- That an answer gets the same replies and exit code with or without its last line feed.
 - Reading what you type, and the replies and exit codes. That includes handing your whole line to
   the game, which volumes a reply draws or compares, the words for a hint, and that each command,
   even `undo`, does what `help` says.

@@ -1,7 +1,7 @@
 // Reads a student's lines, and writes out the replies only when it has to wait for more.
 //
-// It reads what an io.Reader would. But its buffer is on the stack, since setting up the heap for
-// large blocks takes about a tenth of a whole session.
+// Unlike an io.Reader's, its buffer is on the stack, since setting up the heap for large blocks
+// takes about a tenth of a whole session.
 import error
 import io
 
@@ -13,6 +13,7 @@ const byte_order_mark = "\u{feff}"
 const suspect_size = 512
 
 // Passes each line of standard input to `handle`, without its ending, while that returns true.
+// A line ends in LF or CR LF, and the last one doesn't need its LF.
 pub fn read_lines(handle: fn([u8]) -> Bool) {
   // A file is only read up to the size that it has now, in case the replies are being added to it.
   // There's no such size for one that's partly read or open for writing, so that can't take them.
@@ -33,8 +34,7 @@ pub fn read_lines(handle: fn([u8]) -> Bool) {
     var rest = buffer[..size]
     while rest.find('\n') is some(end) {
       line.extend(rest[..end])
-      if line.last() == '\r' { _ = line.pop() }
-      if not handle(without_mark(line, is_first)) { return }
+      if not handle(as_typed(line, is_first)) { return }
       line.clear()
       (rest, is_first) = (rest[end + 1..], false)
     }
@@ -42,7 +42,7 @@ pub fn read_lines(handle: fn([u8]) -> Bool) {
     line.extend(rest)
   }
 
-  if not line.is_empty() { _ = handle(without_mark(line, is_first)) }
+  if not line.is_empty() { _ = handle(as_typed(line, is_first)) }
 }
 
 // Input that can't be looked up by name may still be fine to read.
@@ -52,8 +52,10 @@ fn is_output_file() -> Bool {
   }
 }
 
-fn without_mark(line: [u8], is_first: Bool) -> [u8] {
-  if is_first { line.strip_prefix(byte_order_mark) else line } else { line }
+// Leaves out what an editor adds: a last carriage return, and the first line's byte-order mark.
+fn as_typed(line: [u8], is_first: Bool) -> [u8] {
+  text = line.strip_suffix("\r") else line
+  if is_first { text.strip_prefix(byte_order_mark) else text } else { text }
 }
 
 // Returns none at the end of the input.
