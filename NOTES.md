@@ -1,16 +1,7 @@
 # Notes
 
 ## Open questions about the spec
-- Which calls are "the small set allowed"? Here it's the same eight in every puzzle: create, mkdir,
-  append, truncate, link, unlink, rmdir and rename.
-- Does "predict the changed blocks" mean their numbers or their contents? Here it's their contents,
-  byte for byte.
-- Is a longer answer than the stated number of calls right? Here it is, since it's legal and
-  produces the shown bytes. The student is told that there's a shorter one.
-- May a hint say to take a call back? Here it does, but only when it would take more than 8 calls
-  to finish from the student's position.
-- Is there a limit on an answer's length? Here there's none. `undo` replays the whole answer, so a
-  piped one of 40,000 calls and as many undos takes half a minute. A limit would bound that.
+None.
 
 ## Rules that must always hold
 1. If my calls are legal and produce the bytes shown, I'm told that I'm right, whatever the hidden
@@ -25,9 +16,19 @@
    release.
 8. If I type the sample that the program printed, on a volume that has no /a and has room for it,
    all of its calls are made.
-9. My answer gets the same replies and the same exit code whether or not its last line feed is there.
+9. My answer gets the same replies and the same exit code whether or not its last line feed is
+   there.
 
 ## Other rules
+- Every puzzle allows the same eight calls: create, mkdir, append, truncate, link, unlink, rmdir and
+  rename.
+- A prediction is of the blocks' contents, byte for byte.
+- A legal answer that produces the shown bytes is right even if it's longer than the stated number.
+  The student is told that there's a shorter one.
+- A hint may say to take a call back, but only when it would take more than 8 calls to finish from
+  the student's position.
+- Neither an answer nor a line has a limit on its length. `undo` replays the whole answer, so 40,000
+  calls and as many undos take half a minute, which is acceptable.
 - Every `explain` puzzle has the same sample. It needs a free slot in the root, two free inodes and
   two free blocks. Without those, or if /a is taken, it's refused like any other line.
 - A path's leading slash is optional, and `.` and `..` can't be used in one. C's punctuation, as in
