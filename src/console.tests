@@ -38,3 +38,10 @@ test "input has the same lines with or without its last line feed" (
   expect lines_read(ended, read_size) == expected
   expect lines_read(input, read_size) == expected
 }
+
+test "only one carriage return and one byte-order mark are dropped" {
+  (ending, read_size) = (each("", "\n"), each(1, 64))
+  expect lines_read("\r{ending}", read_size) == [""]
+  expect lines_read("x\r\r{ending}", read_size) == ["x\r"]
+  expect lines_read("\u{feff}\u{feff}{ending}", read_size) == ["\u{feff}"]
+}
