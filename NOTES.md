@@ -18,6 +18,11 @@ None.
    all of its calls are made.
 9. My answer gets the same replies and the same exit code whether or not its last line feed is
    there.
+10. `mark` counts my answer right exactly when that line of calls or writes would solve the puzzle
+    in `play`, and the key always gets full marks.
+11. Nothing in one student's file can stop the marking, or change another's marks.
+12. In my own `explain` puzzle, the stated number is the true minimum, and following the hints
+    solves it.
 
 ## Other rules
 - Every puzzle allows the same eight calls: create, mkdir, append, truncate, link, unlink, rmdir and
@@ -44,3 +49,14 @@ None.
 - `answer` ends the puzzle as unsolved.
 - Replies may be added to the file that the answer is read from. But if that file is partly read
   already, or is open for writing too, the program stops with 2 rather than read its own replies.
+- A set's seed line has both options, spelled in full, with `--seed` first. Its seed is any that the
+  command line takes. Spaces around `=>` are optional.
+- A bad line is reported as `line L: ` and the reason, with no program name before it.
+- A set with nothing but blank lines and comments is empty. `#` only starts a comment at the start
+  of a line, after any indentation.
+- An answer's number is digits, with the colon straight after them. `01:` is puzzle 1, and `1 :` and
+  `+1:` are ignored.
+- A blank answer replaces an earlier one, as any other does. An answer of just `;` isn't blank, and
+  is wrong.
+- Bytes that aren't UTF-8 only spoil their own line. Control characters in a refusal or in a file's
+  name are printed as U+FFFD.
