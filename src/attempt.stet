@@ -12,6 +12,7 @@ pub type Attempt {
   // What the search has said about positions on the way here, with the earliest first.
   routes: List<Route> = [],
 }
+  claim @puzzle.is_minimal()
   claim calls.replay(@puzzle.before, @made) == @current
   claim every route in @routes { route.is_right(@puzzle, @made) }
 
@@ -52,6 +53,7 @@ proof fn rest_is_shortest(from: Volume, more: [Call], end: Volume, made: Int, re
 }
 
 pub fn Attempt.new(take puzzle: Puzzle) -> Attempt {
+  proved require puzzle.is_minimal()
   claim result.puzzle == old puzzle and result.made.is_empty()
 
   Attempt { current: puzzle.before, made: [], puzzle }

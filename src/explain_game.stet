@@ -43,6 +43,8 @@ pub type ExplainGame { attempt: Attempt }
   claim every method { @attempt.puzzle == old @attempt.puzzle }
 
 pub fn ExplainGame.new(take puzzle: Puzzle) -> ExplainGame {
+  proved require puzzle.is_minimal()
+
   ExplainGame { attempt: Attempt.new(puzzle) }
 }
 

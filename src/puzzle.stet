@@ -1,6 +1,6 @@
 // Makes puzzles. The same seed and number of calls always give the same one.
 import random
-import ./calls { Call }
+import ./calls { Call, Rejected }
 import ./scramble { scramble, step }
 import ./search
 import ./volume { Volume }
@@ -17,23 +17,46 @@ pub type Puzzle {
   pub readonly after: Volume,
 }
   claim calls.replay(@before, @hidden) == @after
-  // No answer is shorter than the hidden calls.
-  claim not calls.can_be_done(@before, @after, @hidden.size - 1)
   claim 1 <= @hidden.size <= max_calls
+  claim @before.bytes != @after.bytes
 
-// Returns none unless there are 1 to 8 calls, they're legal, and fewer wouldn't do.
-pub fn Puzzle.of(before: Volume, hidden: [Call]) -> Puzzle? {
-  claim if result is some(puzzle) { puzzle.before == before and puzzle.hidden == hidden }
+// No answer is shorter than the hidden calls. A puzzle that's only predicted needn't be minimal.
+pub spec fn Puzzle.is_minimal(self) -> Bool {
+  not calls.can_be_done(@before, @after, @hidden.size - 1)
+}
 
-  if hidden.is_empty() or hidden.size > max_calls { return none }
-  after = calls.run_all(before, hidden) catch _ { return none }
-  if search.can_reach(before, after, hidden.size - 1) { return none }
+// Fails with `Rejected` unless there are 1 to 8 calls, they're legal, and they change a byte.
+pub fn Puzzle.of(before: Volume, hidden: [Call]) -> Puzzle {
+  claim succeeds
+    == (1 <= hidden.size <= max_calls
+      and calls.replay(before, hidden) is some(end)
+      and end.bytes != before.bytes)
+  claim if succeeds { result.before == before and result.hidden == hidden }
+
+  if hidden.is_empty() or hidden.size > max_calls {
+    fail Rejected { reason: "a puzzle has from 1 to {max_calls} calls, and this has {hidden.size}" }
+  }
+
+  after = calls.run_all(before, hidden)
+  if after.bytes == before.bytes {
+    fail Rejected { reason: "the puzzle's calls change no byte" }
+  }
 
   Puzzle { before, hidden, after }
 }
 
+// Returns none unless the calls make a puzzle, and fewer wouldn't do.
+pub fn Puzzle.minimal(before: Volume, hidden: [Call]) -> Puzzle? {
+  claim if result is some(puzzle) {
+    puzzle.before == before and puzzle.hidden == hidden and puzzle.is_minimal()
+  }
+
+  puzzle = Puzzle.of(before, hidden) catch _ { return none }
+  if search.can_reach(before, puzzle.after, hidden.size - 1) { none } else { puzzle }
+}
+
 pub fn Puzzle.generate(seed: Int, call_count: CallCount) -> Puzzle {
-  claim result.hidden.size == call_count
+  claim result.hidden.size == call_count and result.is_minimal()
 
   var rng = random.stream(seed, call_count)
   loop {
@@ -43,7 +66,7 @@ pub fn Puzzle.generate(seed: Int, call_count: CallCount) -> Puzzle {
 
     var scratch = copy before
     hidden = scramble(edit scratch, call_count, edit rng)
-    if Puzzle.of(before, hidden) is some(puzzle) { return puzzle }
+    if Puzzle.minimal(before, hidden) is some(puzzle) { return puzzle }
   }
 }
 
@@ -55,12 +78,12 @@ test "a puzzle takes exactly as many calls as it says" (seed: Int, call_count: C
 
 test "calls that fewer could replace aren't a puzzle" {
   hidden = calls.parse_all(each("", "create /a; unlink /a", "create /a; link /a /b; unlink /b"))
-  expect Puzzle.of(Volume.new(), hidden) is none
+  expect Puzzle.minimal(Volume.new(), hidden) is none
 }
 
 test "calls that are beyond a hint's reach aren't a puzzle" {
   eight =
     "mkdir /a; create /b; create /c; create /d; create /e; create /f; append /b X; append /c Y"
-  expect Puzzle.of(Volume.new(), calls.parse_all(eight)) is not none
-  expect Puzzle.of(Volume.new(), calls.parse_all("{eight}; append /d Z")) is none
+  expect Puzzle.minimal(Volume.new(), calls.parse_all(eight)) is not none
+  expect Puzzle.minimal(Volume.new(), calls.parse_all("{eight}; append /d Z")) is none
 }

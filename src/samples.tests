@@ -10,7 +10,8 @@ import ./volume { NewEntry, Operation, Volume }
 pub fn made_by(line: Str) -> Volume { calls.run_all(Volume.new(), calls.parse_all(line)) }
 
 pub fn puzzle_of(setup: Str, hidden: Str) -> Puzzle {
-  Puzzle.of(made_by(setup), calls.parse_all(hidden)) else panic("the hidden calls are the shortest")
+  Puzzle.minimal(made_by(setup), calls.parse_all(hidden))
+    else panic("the hidden calls are the shortest")
 }
 
 // Returns the line that a question gives to show how an answer is written.
