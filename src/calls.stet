@@ -1,4 +1,5 @@
 // The calls as a student writes them, with paths, and how they're run on a volume.
+import printf
 import ./contents { Contents }
 import ./layout { Address, Inode, Letter, Name, Place, root }
 import ./volume { NewEntry, Operation, Volume }
@@ -65,6 +66,9 @@ fn path_text(path: [Name]) -> Text {
 
 // A line that can't be understood or carried out, with the reason in a student's words.
 pub data Rejected { reason: Text }
+
+// The reason may quote what was typed, so this makes it safe to print.
+pub fn Rejected.message(self) -> Text { "{printf.replace_control_chars(@reason)}." }
 
 // Reads a call such as `link /a /b/c`. C's `link("/a", "/b/c")` will do too.
 pub fn Call.parse(text: Str) -> Call {

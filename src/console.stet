@@ -53,7 +53,7 @@ fn is_output_file() -> Bool {
 }
 
 // Leaves out what an editor adds: a last carriage return, and the first line's byte-order mark.
-fn as_typed(line: [u8], is_first: Bool) -> [u8] {
+pub fn as_typed(line: [u8], is_first: Bool) -> [u8] {
   text = line.strip_suffix("\r") else line
   if is_first { text.strip_prefix(byte_order_mark) else text } else { text }
 }

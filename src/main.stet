@@ -1,22 +1,28 @@
 // whichcall explain|predict [--seed N] [--calls N]
+// whichcall play SET K
 // whichcall rules
 //
 // Sets a puzzle, and reads the student's answer from standard input. It exits with 0 if the puzzle
-// was solved, with 1 if it wasn't, and with 2 for bad options, unreadable input or lost output.
+// was solved, with 1 if it wasn't, and with 2 for bad options, a bad set, unreadable input or lost
+// output.
 import cli
+import error
 import io
 import ./console
 import ./explain_game { ExplainGame }
 import ./predict_game { PredictGame }
+import ./problem { Problem }
+import ./problem_set { BadLine }
 import ./puzzle { CallCount, Puzzle }
 import ./rules
 import ./session { Game }
 
 // Sets puzzles about what file system calls do to the bytes of a tiny volume.
 type Command =
-  | explain(Options)  // see the blocks before and after, and name the calls
-  | predict(Options)  // see the blocks and the calls, and say what changes
-  | rules             // print how the volume is laid out, and what each call does
+  | explain(Options)             // see the blocks before and after, and name the calls
+  | predict(Options)             // see the blocks and the calls, and say what changes
+  | play(set: cli.File, k: Int)  // play puzzle K of a problem set
+  | rules                        // print how the volume is laid out, and what each call does
 
 data Options {
   seed: Int?,            // which puzzle to set, or else a random one
@@ -40,6 +46,11 @@ fn main() -> u8 {
     console.flush()
     code
   } catch e {
+    if e is BadLine(bad) {
+      io.print_error("line {bad.number}: {bad.rejected.message()}")
+      return 2
+    }
+
     io.report(2, "whichcall: {e}")
   }
 }
@@ -50,6 +61,7 @@ fn run() -> u8 {
   is_solved = match command {
     :explain(options) => play(ExplainGame.new(announce_puzzle(options)))
     :predict(options) => play(PredictGame.new(announce_puzzle(options)))
+    :play(set, number) => play_from(problem_set.read(set.path()), number)
     :rules => {
       Console.print(rules.text())
       return 0
@@ -92,6 +104,19 @@ fn announce_puzzle(options: Options) -> Puzzle {
   seed = options.seed else Random.below(random_seeds)
   Console.print("Puzzle --seed {seed} --calls {options.calls}\n")
   Puzzle.generate(seed, options.calls)
+}
+
+fn play_from(problems: [Problem], number: Int) -> Bool {
+  if not 1 <= number <= problems.size {
+    fail error.other("there's no puzzle {number} in a set of {problems.size}")
+  }
+
+  Console.print(problem_set.heading(number, problems))
+  chosen = problems[number - 1]
+  match chosen.kind {
+    :explain => play(ExplainGame.new(chosen.puzzle))
+    :predict => play(PredictGame.new(chosen.puzzle))
+  }
 }
 
 // Returns whether the student solved the puzzle.

@@ -1,8 +1,9 @@
 // These tests run the real main on a simulated machine.
-import server/scenarios { run_command }
+import server/scenarios { CommandResult, run_command, write_file }
 import ./calls
 import ./samples { sample_in }
 import ./view { Column }
+import ./week3
 
 fn with_tool(scene: fn()) { scenarios.run(main, autostart: false, scene) }
 
@@ -70,14 +71,17 @@ test "only the first line may start with a byte-order mark" with scenarios {
 
 test "a usual command is read as cli would read it" {
   expect usual_command(["explain", "--seed", "7", "-n", "5"])
-    == :explain(Options { seed: 7, calls: 5 })
+    is some(:explain(Options { seed: some(7), calls: 5 }))
 
   first = each("", "-s 0", "--seed 007", "--seed 9223372036854775808", "--calls 8", "-n 9", "-s -1")
   second = each("", "--seed 2", "-n 1", "--calls 0", "--calls", "--other 1", "-- 1")
   line = "{each("explain", "predict", "rules")} {first} {second}"
   words = line.words().list()
   if usual_command(words) is some(command) {
-    expect command == cli.parse<Command>("whichcall", words)
+    // Commands that can hold a file can't be compared, or parsed from words.
+    options = cli.parse<Options>("whichcall", words[1..])
+    expect (words[0], command) is ("explain", :explain(usual)) | ("predict", :predict(usual))
+      and usual == options
   }
 }
 
@@ -185,3 +189,125 @@ test "an answer fares the same with or without its last line feed" (pieces: List
 }
 
 fn without_blanks(text: Str) -> List<Str> { text.lines().filter(line => not line.is_empty()) }
+
+fn with_week3(scene: fn()) {
+  with_tool(() => {
+    write_file("week3.txt", week3.set)
+    scene()
+  })
+}
+
+test "a set's explain puzzle is played as any other" with scenarios {
+  shown = """
+    Puzzle 2 of 4
+
+    {week3.second_drawing}
+
+    Which calls did that? It takes 1 call, and any that give these bytes are right.
+    Write them like `mkdir /a; create /a/b; append /a/b X`, or type `help`.
+    The calls are create, mkdir, append, truncate, link, unlink, rmdir, rename.
+
+    Not yet. The first mismatch is at 21, in block 2: inode 0's link count.
+    You have 05 (5 links), and it should be 04 (4 links).
+    A link count is how many entries name the inode, counting . and .. too.
+    Your call 1, `rename /a/c /c`, last changed it.
+
+    Took back `rename /a/c /c`. 0 calls made. Blocks 2, 5, 6 and 7 aren't right yet.
+
+    From here it takes 1 more call.
+    The next can be rename. Ask again to see it in full.
+
+    Try: rename /a/c /b/c
+
+    Right! That's just what happened.
+
+    """
+
+  with_week3(() => {
+    typed = "rename /a/c /c\nundo\nhint\nhint\nrename /a/c /b/c\n"
+    expect run_command("play week3.txt 2", input: typed) == CommandResult { stdout: shown }
+  })
+}
+
+test "a set's predict puzzle is played as any other" with scenarios {
+  shown = """
+    Puzzle 4 of 4
+
+    {week3.fourth_drawing}
+
+    What do the blocks hold after this?
+
+      create /a; create /b; unlink /a; create /c
+
+    Write each change as an address and its new bytes in hex, like `2c 01 01; 48 'c' 03`.
+    Type `check` when you think you're done, or `help`.
+
+    4 changes written.
+
+    Not yet. The first mismatch is at 44, in block 4: the name in slot 2.
+    You have 61 (a), and it should be 63 (c).
+    After . and .., a new name takes the lowest free slot, even in a rename.
+    Call 4, `create /c`, last changes it.
+
+    Right! Every byte matches.
+
+    """
+
+  with_week3(() => {
+    typed = "00 e0; 24 01 01; 28 01 01; 44 'a' 01 'b' 02\ncheck\n44 'c'\n"
+    expect run_command("play week3.txt 4", input: typed) == CommandResult { stdout: shown }
+  })
+}
+
+test "a seed's puzzle in a set only has another heading" (pieces: List<Typed>) with scenarios {
+  typed = pieces.map(piece => piece.text).join("")
+  with_tool(() => {
+    write_file("set.txt", "explain --seed 3 --calls 1\npredict --seed 3 --calls 1\n")
+    for at, game in ["explain", "predict"] {
+      usual = run_command("{game} --seed 3 --calls 1", input: typed)
+      stdout = usual.stdout.replace("--seed 3 --calls 1", "{at + 1} of 2")
+      expect run_command("play set.txt {at + 1}", input: typed) == CommandResult { ..usual, stdout }
+    }
+  })
+}
+
+test "a puzzle that the set doesn't have exits with 2" with scenarios {
+  number = each(0, 5, -1, Int.min_value(), Int.max_value())
+  with_week3(() => {
+    stderr = "whichcall: there's no puzzle {number} in a set of 4\n"
+    expect run_command("play week3.txt {number}") == CommandResult { exit_code: 2, stderr }
+  })
+}
+
+const set_commands: List<Text> = ["play set.txt 1"]
+
+test "only the first bad line of a set is reported, wherever it is" with scenarios {
+  command = each(set_commands)
+  (set, stderr) = each(
+    (
+      "explain --seed 3 --calls 1\n# One rename does this.\nexplain create /f => link /f /g; unlink /f\n",
+      "line 3: fewer calls would do, such as `rename /f /g`.\n",
+    ),
+    (
+      "\npredict => create /a; unlink /a\nexplain => rmdir /a\n",
+      "line 2: the puzzle's calls change no byte.\n",
+    ),
+    ("predict => \u{1b}[31m", "line 1: there's no call named `\u{fffd}[31m`.\n"),
+  )
+
+  with_tool(() => {
+    write_file("set.txt", set)
+    expect run_command(command) == CommandResult { exit_code: 2, stderr }
+  })
+}
+
+test "a missing or empty set exits with 2" with scenarios {
+  (command, set) = (each(set_commands), each("", "\u{feff}# Week 4\r\n\r\n"))
+  with_tool(() => {
+    missing = "whichcall: \"set.txt\": no such file or folder\n"
+    expect run_command(command) == CommandResult { exit_code: 2, stderr: missing }
+    write_file("set.txt", set)
+    empty = "whichcall: the set has no puzzles\n"
+    expect run_command(command) == CommandResult { exit_code: 2, stderr: empty }
+  })
+}

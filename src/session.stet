@@ -1,5 +1,4 @@
 // The conversation with a student, which is the same for each kind of puzzle.
-import printf
 import ./calls { Rejected }
 import ./rules
 
@@ -69,9 +68,7 @@ pub fn Session.respond(edit self, line: Str) -> Text {
 
   if Command.from_name(line.trim()) is some(command) { return @obey(command) }
   if line.is_blank() { return "" }
-  @enter(line) catch rejected {
-    "Nothing changed: {printf.replace_control_chars(rejected.reason)}."
-  }
+  @enter(line) catch rejected { "Nothing changed: {rejected.message()}" }
 }
 
 fn Session.enter(edit self, line: Str) -> Text {

@@ -1,0 +1,20 @@
+// An instructor's file of puzzles, which are numbered from 1.
+import error
+import ./calls { Rejected }
+import ./problem { Problem }
+import ./text_file
+
+pub data BadLine { number: Int, rejected: Rejected }
+
+// Checks the whole set, and fails with the first `BadLine` if there is one.
+pub fn read(path: Path) -> List<Problem> {
+  var problems = List<Problem>()
+  text_file.each_line(path, (number, line) => {
+    problems.push(Problem.parse(line) catch rejected { fail BadLine { number, rejected } })
+  })
+
+  if problems.is_empty() { fail error.other("the set has no puzzles") }
+  problems
+}
+
+pub fn heading(number: Int, problems: [Problem]) -> Text { "Puzzle {number} of {problems.size}\n" }

@@ -1,0 +1,68 @@
+// A problem set for the other tests, and the volumes that its puzzles show.
+
+pub const set = """
+  # Week 3: names and inodes
+  explain --seed 3 --calls 1
+
+  explain mkdir /a; mkdir /b; mkdir /a/c => rename /a/c /b/c
+  predict create /f; append /f X => link /f /g; unlink /f
+  predict => create /a; create /b; unlink /a; create /c
+
+  """
+
+pub const second_drawing = """
+                BEFORE                           AFTER
+  block 0       inode bitmap                     inode bitmap
+    00 0 to 7   f0           11110000            f0           11110000
+  block 1       block bitmap                     block bitmap
+    10 0 to 7   ff           11111111            ff           11111111
+    11 8 to f   00           00000000            00           00000000
+  block 2       inodes                           inodes
+    20 inode 0  02 04 04 00  dir links=4 [4]     02 04 04 00  dir links=4 [4]
+  * 24 inode 1  02 03 05 00  dir links=3 [5]     02 02 05 00  dir links=2 [5]
+  * 28 inode 2  02 02 06 00  dir links=2 [6]     02 03 06 00  dir links=3 [6]
+    2c inode 3  02 02 07 00  dir links=2 [7]     02 02 07 00  dir links=2 [7]
+  block 3       inodes                           inodes
+    30 inode 4  00 00 00 00  -                   00 00 00 00  -
+    34 inode 5  00 00 00 00  -                   00 00 00 00  -
+    38 inode 6  00 00 00 00  -                   00 00 00 00  -
+    3c inode 7  00 00 00 00  -                   00 00 00 00  -
+  block 4       directory, inode 0               directory, inode 0
+    40          2e 00        . -> inode 0        2e 00        . -> inode 0
+    42          3a 00        .. -> inode 0       3a 00        .. -> inode 0
+    44          61 01        a -> inode 1        61 01        a -> inode 1
+    46          62 02        b -> inode 2        62 02        b -> inode 2
+  block 5       directory, inode 1               directory, inode 1
+    50          2e 01        . -> inode 1        2e 01        . -> inode 1
+    52          3a 00        .. -> inode 0       3a 00        .. -> inode 0
+  * 54          63 03        c -> inode 3        00 00        -
+  block 6       directory, inode 2               directory, inode 2
+    60          2e 02        . -> inode 2        2e 02        . -> inode 2
+    62          3a 00        .. -> inode 0       3a 00        .. -> inode 0
+  * 64          00 00        -                   63 03        c -> inode 3
+  block 7       directory, inode 3               directory, inode 3
+    70          2e 03        . -> inode 3        2e 03        . -> inode 3
+  * 72          3a 01        .. -> inode 1       3a 02        .. -> inode 2
+  """
+
+pub const fourth_drawing = """
+                BEFORE
+  block 0       inode bitmap
+    00 0 to 7   80           10000000
+  block 1       block bitmap
+    10 0 to 7   f8           11111000
+    11 8 to f   00           00000000
+  block 2       inodes
+    20 inode 0  02 02 04 00  dir links=2 [4]
+    24 inode 1  00 00 00 00  -
+    28 inode 2  00 00 00 00  -
+    2c inode 3  00 00 00 00  -
+  block 3       inodes
+    30 inode 4  00 00 00 00  -
+    34 inode 5  00 00 00 00  -
+    38 inode 6  00 00 00 00  -
+    3c inode 7  00 00 00 00  -
+  block 4       directory, inode 0
+    40          2e 00        . -> inode 0
+    42          3a 00        .. -> inode 0
+  """
