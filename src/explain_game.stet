@@ -5,7 +5,7 @@ import ./contents { Contents }
 import ./layout { Block, Inode, free_kind, root }
 import ./mismatch
 import ./puzzle { Puzzle, max_calls }
-import ./session { Game }
+import ./session { Game, Medium }
 import ./view { Column }
 
 const list_of_calls = "The calls are {Verb.all.map(verb => verb.name).join(", ")}."
@@ -49,13 +49,13 @@ pub fn ExplainGame.new(take puzzle: Puzzle) -> ExplainGame {
 }
 
 pub ExplainGame is Game {
-  fn ask(self, print: fn(Str)) {
+  fn ask(self, medium: Medium, print: fn(Str)) {
     before = Column { title: "BEFORE", bytes: @attempt.puzzle.before.bytes }
     view.draw_lines([before, @after_column()], print)
     print(
       "\nWhich calls did that? It takes {@minimum().with_noun("call")}, and any that give these bytes are right."
     )
-    print("Write them like `{sample}`, or type `help`.")
+    print("Write them like `{sample}`{if medium is :prompt { ", or type `help`" } else { "" }}.")
     print(list_of_calls)
   }
 

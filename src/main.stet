@@ -1,5 +1,6 @@
 // whichcall explain|predict [--seed N] [--calls N]
 // whichcall play SET K
+// whichcall print SET
 // whichcall rules
 //
 // Sets a puzzle, and reads the student's answer from standard input. It exits with 0 if the puzzle
@@ -22,6 +23,7 @@ type Command =
   | explain(Options)             // see the blocks before and after, and name the calls
   | predict(Options)             // see the blocks and the calls, and say what changes
   | play(set: cli.File, k: Int)  // play puzzle K of a problem set
+  | print(set: cli.File)         // print a set's puzzles, to hand out
   | rules                        // print how the volume is laid out, and what each call does
 
 data Options {
@@ -62,6 +64,10 @@ fn run() -> u8 {
     :explain(options) => play(ExplainGame.new(announce_puzzle(options)))
     :predict(options) => play(PredictGame.new(announce_puzzle(options)))
     :play(set, number) => play_from(problem_set.read(set.path()), number)
+    :print(set) => {
+      problem_set.handout(problem_set.read(set.path()), lines => Console.print(lines))
+      return 0
+    }
     :rules => {
       Console.print(rules.text())
       return 0
@@ -121,7 +127,7 @@ fn play_from(problems: [Problem], number: Int) -> Bool {
 
 // Returns whether the student solved the puzzle.
 fn play<G: Game>(take game: G) -> Bool {
-  game.ask(lines => Console.print(lines))
+  game.ask(:prompt, lines => Console.print(lines))
   var conversation = session.start(game)
   prompt = if Terminal.is_terminal(:input) { "\n> " } else { "\n" }
   Stdout.write(prompt)

@@ -279,7 +279,54 @@ test "a puzzle that the set doesn't have exits with 2" with scenarios {
   })
 }
 
-const set_commands: List<Text> = ["play set.txt 1"]
+test "a printed set has no commands and no seeds" with scenarios {
+  handout = """
+    Puzzle 1 of 4
+
+    {week3.first_drawing}
+
+    Which calls did that? It takes 1 call, and any that give these bytes are right.
+    Write them like `mkdir /a; create /a/b; append /a/b X`.
+    The calls are create, mkdir, append, truncate, link, unlink, rmdir, rename.
+
+    Puzzle 2 of 4
+
+    {week3.second_drawing}
+
+    Which calls did that? It takes 1 call, and any that give these bytes are right.
+    Write them like `mkdir /a; create /a/b; append /a/b X`.
+    The calls are create, mkdir, append, truncate, link, unlink, rmdir, rename.
+
+    Puzzle 3 of 4
+
+    {week3.third_drawing}
+
+    What do the blocks hold after this?
+
+      link /f /g; unlink /f
+
+    Write each change as an address and its new bytes in hex, like `2c 01 01; 48 'c' 03`.
+
+    Puzzle 4 of 4
+
+    {week3.fourth_drawing}
+
+    What do the blocks hold after this?
+
+      create /a; create /b; unlink /a; create /c
+
+    Write each change as an address and its new bytes in hex, like `2c 01 01; 48 'c' 03`.
+
+    Put each answer on one line, after its puzzle's number and a colon.
+
+    """
+
+  with_week3(() => {
+    expect run_command("print week3.txt") == CommandResult { stdout: handout }
+  })
+}
+
+const set_commands: List<Text> = ["play set.txt 1", "print set.txt"]
 
 test "only the first bad line of a set is reported, wherever it is" with scenarios {
   command = each(set_commands)

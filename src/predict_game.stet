@@ -4,7 +4,7 @@ import ./layout { Image }
 import ./mismatch
 import ./prediction { Prediction, Write }
 import ./puzzle { Puzzle }
-import ./session { Game }
+import ./session { Game, Medium }
 import ./view { Column }
 
 pub type PredictGame { prediction: Prediction }
@@ -15,12 +15,12 @@ pub fn PredictGame.new(take puzzle: Puzzle) -> PredictGame {
 }
 
 pub PredictGame is Game {
-  fn ask(self, print: fn(Str)) {
+  fn ask(self, medium: Medium, print: fn(Str)) {
     view.draw_lines([@before_column()], print)
     print("\nWhat do the blocks hold after this?\n")
     print("  {calls.line_of(@prediction.puzzle.hidden)}\n")
     print("Write each change as an address and its new bytes in hex, like `2c 01 01; 48 'c' 03`.")
-    print("Type `check` when you think you're done, or `help`.")
+    if medium is :prompt { print("Type `check` when you think you're done, or `help`.") }
   }
 
   // Nothing tells how many writes a student needs, so only they can say when they're done.

@@ -1,6 +1,8 @@
 // An instructor's file of puzzles, which are numbered from 1.
 import error
 import ./calls { Rejected }
+import ./explain_game { ExplainGame }
+import ./predict_game { PredictGame }
 import ./problem { Problem }
 import ./text_file
 
@@ -18,3 +20,18 @@ pub fn read(path: Path) -> List<Problem> {
 }
 
 pub fn heading(number: Int, problems: [Problem]) -> Text { "Puzzle {number} of {problems.size}\n" }
+
+// Prints every puzzle for answering on paper, a line or a few at a time.
+pub fn handout(problems: [Problem], print: fn(Str)) {
+  for at, each in problems {
+    print(heading(at + 1, problems))
+    match each.kind {
+      :explain => ExplainGame.new(each.puzzle).ask(:paper, print)
+      :predict => PredictGame.new(each.puzzle).ask(:paper, print)
+    }
+
+    print("")
+  }
+
+  print("Put each answer on one line, after its puzzle's number and a colon.")
+}

@@ -2,9 +2,12 @@
 import ./calls { Rejected }
 import ./rules
 
+// Where a puzzle is shown. There are no commands to type on paper.
+pub type Medium = prompt | paper
+
 pub trait Game {
   // Prints the puzzle and what to do about it, a line or a few at a time.
-  ask(self, print: fn(Str))
+  ask(self, medium: Medium, print: fn(Str))
 
   // Adds a line to the student's answer, and returns whether that makes a whole answer.
   enter(edit self, line: Str) -> Bool fails Rejected
@@ -89,7 +92,7 @@ fn Session.obey(edit self, command: Command) -> Text {
     :mine => @game.work_so_far()
     :show => {
       var question = ""
-      @game.ask(lines => question.add("{lines}\n"))
+      @game.ask(:prompt, lines => question.add("{lines}\n"))
       _ = question.pop()
       question
     }

@@ -10,6 +10,35 @@ pub const set = """
 
   """
 
+pub const first_drawing = """
+                BEFORE                           AFTER
+  block 0       inode bitmap                     inode bitmap
+    00 0 to 7   e0           11100000            e0           11100000
+  block 1       block bitmap                     block bitmap
+  * 10 0 to 7   fc           11111100            fe           11111110
+    11 8 to f   00           00000000            00           00000000
+  block 2       inodes                           inodes
+    20 inode 0  02 02 04 00  dir links=2 [4]     02 02 04 00  dir links=2 [4]
+  * 24 inode 1  01 01 05 00  file links=1 [5]    01 01 05 06  file links=1 [5 6]
+    28 inode 2  01 01 00 00  file links=1 []     01 01 00 00  file links=1 []
+    2c inode 3  00 00 00 00  -                   00 00 00 00  -
+  block 3       inodes                           inodes
+    30 inode 4  00 00 00 00  -                   00 00 00 00  -
+    34 inode 5  00 00 00 00  -                   00 00 00 00  -
+    38 inode 6  00 00 00 00  -                   00 00 00 00  -
+    3c inode 7  00 00 00 00  -                   00 00 00 00  -
+  block 4       directory, inode 0               directory, inode 0
+    40          2e 00        . -> inode 0        2e 00        . -> inode 0
+    42          3a 00        .. -> inode 0       3a 00        .. -> inode 0
+    44          00 00        -                   00 00        -
+    46          68 02        h -> inode 2        68 02        h -> inode 2
+    48          75 01        u -> inode 1        75 01        u -> inode 1
+  block 5       file, inode 1                    file, inode 1
+    50          4f 00        data O              4f 00        data O
+  block 6       no owner                         file, inode 1
+  * 60          00 00        -                   4e 00        data N
+  """
+
 pub const second_drawing = """
                 BEFORE                           AFTER
   block 0       inode bitmap                     inode bitmap
@@ -43,6 +72,31 @@ pub const second_drawing = """
   block 7       directory, inode 3               directory, inode 3
     70          2e 03        . -> inode 3        2e 03        . -> inode 3
   * 72          3a 01        .. -> inode 1       3a 02        .. -> inode 2
+  """
+
+pub const third_drawing = """
+                BEFORE
+  block 0       inode bitmap
+    00 0 to 7   c0           11000000
+  block 1       block bitmap
+    10 0 to 7   fc           11111100
+    11 8 to f   00           00000000
+  block 2       inodes
+    20 inode 0  02 02 04 00  dir links=2 [4]
+    24 inode 1  01 01 05 00  file links=1 [5]
+    28 inode 2  00 00 00 00  -
+    2c inode 3  00 00 00 00  -
+  block 3       inodes
+    30 inode 4  00 00 00 00  -
+    34 inode 5  00 00 00 00  -
+    38 inode 6  00 00 00 00  -
+    3c inode 7  00 00 00 00  -
+  block 4       directory, inode 0
+    40          2e 00        . -> inode 0
+    42          3a 00        .. -> inode 0
+    44          66 01        f -> inode 1
+  block 5       file, inode 1
+    50          58 00        data X
   """
 
 pub const fourth_drawing = """
