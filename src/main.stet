@@ -1,6 +1,6 @@
 // whichcall explain|predict [--seed N] [--calls N]
 // whichcall play SET K
-// whichcall print SET
+// whichcall print|key SET
 // whichcall rules
 //
 // Sets a puzzle, and reads the student's answer from standard input. It exits with 0 if the puzzle
@@ -24,6 +24,7 @@ type Command =
   | predict(Options)             // see the blocks and the calls, and say what changes
   | play(set: cli.File, k: Int)  // play puzzle K of a problem set
   | print(set: cli.File)         // print a set's puzzles, to hand out
+  | key(set: cli.File)           // print an answer to each of a set's puzzles
   | rules                        // print how the volume is laid out, and what each call does
 
 data Options {
@@ -66,6 +67,10 @@ fn run() -> u8 {
     :play(set, number) => play_from(problem_set.read(set.path()), number)
     :print(set) => {
       problem_set.handout(problem_set.read(set.path()), lines => Console.print(lines))
+      return 0
+    }
+    :key(set) => {
+      for at, each in problem_set.read(set.path()) { Console.print("{at + 1}: {each.key()}") }
       return 0
     }
     :rules => {

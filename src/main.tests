@@ -326,7 +326,13 @@ test "a printed set has no commands and no seeds" with scenarios {
   })
 }
 
-const set_commands: List<Text> = ["play set.txt 1", "print set.txt"]
+test "the key has the hidden calls, or the rows that change" with scenarios {
+  with_week3(() => {
+    expect run_command("key week3.txt") == CommandResult { stdout: week3.key }
+  })
+}
+
+const set_commands: List<Text> = ["play set.txt 1", "print set.txt", "key set.txt"]
 
 test "only the first bad line of a set is reported, wherever it is" with scenarios {
   command = each(set_commands)

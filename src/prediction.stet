@@ -111,3 +111,14 @@ pub fn hint(guess: Image, goal: Image) -> Write? {
   at = wrong - wrong % size
   Write { at, bytes: goal[at..at + size] }
 }
+
+// Returns every row that changes, in address order, by following the hints from the start.
+pub fn changed_rows(puzzle: Puzzle) -> List<Write> {
+  claim every at in 0..volume_size {
+    predicted(puzzle.before.bytes, result, at) == puzzle.after.bytes[at]
+  }
+
+  var guess = Prediction.new(puzzle)
+  while hint(guess.bytes, puzzle.after.bytes) is some(write) { guess.write([write]) }
+  guess.writes
+}

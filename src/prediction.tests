@@ -55,3 +55,16 @@ test "typing the hints puts any prediction right" (
 
   expect prediction.is_solved()
 }
+
+test "the changed rows are those that the drawing stars" (seed: u32, call_count: CallCount) {
+  puzzle = Puzzle.generate(seed, call_count)
+  drawing = view.draw([
+    view.Column { title: "BEFORE", bytes: puzzle.before.bytes },
+    view.Column { title: "AFTER", bytes: puzzle.after.bytes },
+  ])
+
+  // A row's address is after its star, and its new bytes start the second column.
+  starred = drawing.lines().filter(line => line.starts_with("* "))
+  expect changed_rows(puzzle).map(write => write.text())
+    == starred.map(line => "{line[2..4]} {line[47..60].trim()}")
+}

@@ -3,6 +3,7 @@
 //   GAME --seed S --calls N
 //   GAME SETUP => CALLS
 import ./calls { Rejected }
+import ./prediction
 import ./puzzle { CallCount, Puzzle, max_calls }
 import ./search
 import ./volume { Volume }
@@ -51,5 +52,13 @@ fn seeded_puzzle(options: Str) -> Puzzle {
 fn neither_form() -> Rejected {
   Rejected {
     reason: "write `GAME --seed S --calls N` or `GAME SETUP => CALLS`, where GAME is explain or predict",
+  }
+}
+
+// Returns a right answer, as it would be typed.
+pub fn Problem.key(self) -> Text {
+  match @kind {
+    :explain => calls.line_of(@puzzle.hidden)
+    :predict => prediction.changed_rows(@puzzle).map(write => write.text()).join("; ")
   }
 }

@@ -1,4 +1,4 @@
-// A problem set for the other tests, and the volumes that its puzzles show.
+// A problem set for the other tests, the volumes that its puzzles show, and its key.
 
 pub const set = """
   # Week 3: names and inodes
@@ -119,4 +119,12 @@ pub const fourth_drawing = """
   block 4       directory, inode 0
     40          2e 00        . -> inode 0
     42          3a 00        .. -> inode 0
+  """
+
+pub const key = """
+  1: append /u N
+  2: rename /a/c /b/c
+  3: 44 00 00; 46 67 01
+  4: 00 e0; 24 01 01 00 00; 28 01 01 00 00; 44 63 01; 46 62 02
+
   """
