@@ -96,13 +96,13 @@ pub ExplainGame is Game {
 
   fn praise(self) -> Text {
     if @attempt.made == @attempt.puzzle.hidden { return "Right! That's just what happened." }
-    length = if @attempt.made.size == @minimum() {
-      "in as few calls as it can be done"
-    } else {
-      "in {@attempt.made.size} calls, though {@minimum()} would do"
-    }
-
+    length = Game.detour(self) else "in as few calls as it can be done"
     "Right! You got the same bytes, {length}.\n{Game.solution(self)}"
+  }
+
+  fn detour(self) -> Text? {
+    if @attempt.made.size == @minimum() { return none }
+    "in {@attempt.made.size} calls, though {@minimum()} would do"
   }
 
   fn first_mistake(self) -> Text {

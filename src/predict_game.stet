@@ -56,6 +56,9 @@ pub PredictGame is Game {
 
   fn praise(self) -> Text { "Right! Every byte matches." }
 
+  // Writes aren't counted against a student.
+  fn detour(self) -> Text? { none }
+
   fn first_mistake(self) -> Text {
     (guess, puzzle) = (@prediction.bytes, @prediction.puzzle)
     at = mismatch.first_mismatch(guess, @goal()) else panic("the puzzle isn't solved")

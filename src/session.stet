@@ -22,9 +22,12 @@ pub trait Game {
   work_so_far(self) -> Text
   solution(self) -> Text
 
-  // This is only asked for once the puzzle is solved.
+  // These are only asked for once the puzzle is solved.
   praise(self) -> Text
     proved require @is_solved()
+
+  // Says how long the answer is, if it could have been shorter.
+  detour(self) -> Text?
 
   // These are only asked for while it isn't.
   first_mistake(self) -> Text

@@ -1,0 +1,32 @@
+// Judges one answer to a set's puzzle, by entering it in a fresh game.
+import ./explain_game { ExplainGame }
+import ./predict_game { PredictGame }
+import ./problem { Problem }
+import ./session { Game }
+
+pub type Mark = right(detour: Text?) | wrong(mistake: Text) | refused(reason: Text) | no_answer
+
+pub fn judge(problem: Problem, answer: Str) -> Mark {
+  if answer.is_blank() { return :no_answer }
+  match problem.kind {
+    :explain => judge_in(ExplainGame.new(problem.puzzle), answer)
+    :predict => judge_in(PredictGame.new(problem.puzzle), answer)
+  }
+}
+
+// There's no session, so a command such as `hint` is only a word that the game doesn't know.
+fn judge_in<G: Game>(take game: G, answer: Str) -> Mark {
+  _ = game.enter(answer) catch rejected { return :refused(rejected.message()) }
+  if game.is_solved() { :right(game.detour()) } else { :wrong(game.first_mistake()) }
+}
+
+// A mistake is on lines of its own, which are indented to go under a puzzle's number.
+pub fn Mark.text(self) -> Text {
+  match self {
+    :right(none) => "right"
+    :right(some(detour)) => "right, {detour}"
+    :wrong(mistake) => "wrong\n    {mistake.replace("\n", "\n    ")}"
+    :refused(reason) => "refused: {reason}"
+    :no_answer => "no answer"
+  }
+}
