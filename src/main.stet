@@ -1,6 +1,7 @@
 // whichcall explain|predict [--seed N] [--calls N]
 // whichcall play SET K
 // whichcall print|key SET
+// whichcall mark SET FILE...
 // whichcall rules
 //
 // Sets a puzzle, and reads the student's answer from standard input. It exits with 0 if the puzzle
@@ -9,6 +10,8 @@
 import cli
 import error
 import io
+import printf
+import ./answer_sheet
 import ./console
 import ./explain_game { ExplainGame }
 import ./predict_game { PredictGame }
@@ -20,12 +23,15 @@ import ./session { Game }
 
 // Sets puzzles about what file system calls do to the bytes of a tiny volume.
 type Command =
-  | explain(Options)             // see the blocks before and after, and name the calls
-  | predict(Options)             // see the blocks and the calls, and say what changes
-  | play(set: cli.File, k: Int)  // play puzzle K of a problem set
-  | print(set: cli.File)         // print a set's puzzles, to hand out
-  | key(set: cli.File)           // print an answer to each of a set's puzzles
-  | rules                        // print how the volume is laid out, and what each call does
+  | explain(Options)                  // see the blocks before and after, and name the calls
+  | predict(Options)                  // see the blocks and the calls, and say what changes
+  | play(set: cli.File, k: Int)       // play puzzle K of a problem set
+  | print(set: cli.File)              // print a set's puzzles, to hand out
+  | key(set: cli.File)                // print an answer to each of a set's puzzles
+  | mark(set: cli.File, file: Files)  // mark students' answers to a set
+  | rules                             // print how the volume is laid out, and what each call does
+
+type Files = List<cli.File> where it.size > 0
 
 data Options {
   seed: Int?,            // which puzzle to set, or else a random one
@@ -73,6 +79,7 @@ fn run() -> u8 {
       for at, each in problem_set.read(set.path()) { Console.print("{at + 1}: {each.key()}") }
       return 0
     }
+    :mark(set, files) => return mark_files(problem_set.read(set.path()), files)
     :rules => {
       Console.print(rules.text())
       return 0
@@ -145,4 +152,19 @@ fn play<G: Game>(take game: G) -> Bool {
 
   if not conversation.is_over { Console.print(conversation.finish()) }
   conversation.game.is_solved()
+}
+
+// Returns the exit code.
+fn mark_files(problems: [Problem], files: [cli.File]) -> u8 {
+  var code: u8 = 0
+  for file in files {
+    report = answer_sheet.report(problems, file.path()) catch _ {
+      code = 2
+      "can't be read"
+    }
+
+    Console.print("{printf.replace_control_chars(file.text())}: {report}")
+  }
+
+  code
 }
