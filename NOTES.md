@@ -1,7 +1,10 @@
 # Notes
 
 ## Open questions about the spec
-None.
+- Is it right that a student's file of more than a hundredth of the machine's memory (80 MB of
+  8 GB) gets `can't be read`? Rules 10 and 11 clash there: an answer has no limit on its length, but
+  running out of memory would stop the marking. For now rule 11 wins, and the file gets no marks
+  rather than wrong ones.
 
 ## Rules that must always hold
 1. If my calls are legal and produce the bytes shown, I'm told that I'm right, whatever the hidden

@@ -1,15 +1,23 @@
 // One student's file, whose lines are `K: ANSWER`.
 import ./mark
+import ./memory
 import ./problem { Problem }
 import ./text_file
 
 // There's an answer for each puzzle, which is blank until a line gives one.
 type Sheet { answers: List<Text>, ignored_lines: List<Int> = [] }
 
+// Marking a file can take about 40 times its size in memory, and running out would end the program.
+// tasks.isolated could survive that, but it would slow every session (see memory.stet).
+const memory_per_byte = 100
+
+// Returns the size of the largest file that this machine is sure to have room to mark.
+pub fn largest_file() -> Size { memory.total() / memory_per_byte }
+
 // Marks a file, and returns the lines that go after its name.
-pub fn report(problems: [Problem], path: Path) -> Text {
+pub fn report(problems: [Problem], path: Path, max_bytes: Size) -> Text {
   var sheet = Sheet { answers: List.filled(problems.size, "") }
-  text_file.each_line(path, (number, line) => sheet.add(number, line))
+  text_file.each_line(path, max_bytes, (number, line) => sheet.add(number, line))
 
   marks = List.filled_by(problems.size, at => mark.judge(problems[at], sheet.answers[at]))
   var lines = "{marks.count(each => each is :right(_))} of {marks.size}"

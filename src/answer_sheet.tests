@@ -7,6 +7,7 @@ fn report_on(contents: [u8]) -> Text {
   report(
     [Problem.parse("explain => create /a"), Problem.parse("predict => create /a")],
     "answers.txt",
+    contents.size,
   )
 }
 

@@ -23,3 +23,10 @@ test "lines end as they do at the prompt" {
 test "bytes that aren't UTF-8 only spoil their own line" {
   expect lines_in(['#', 0xe9, '\n', 'a', 0xe9, '\n', 'b']) == ["2 a\u{fffd}", "3 b"]
 }
+
+test "a file may have just as many bytes as are allowed" {
+  contents = each("abcd", "abc\n", "a\nb\n", "a\n#b", "\n\n\n\n")
+  Fs.files["lines.txt"] = contents.bytes
+  each_line("lines.txt", 4, (_, _) => {})
+  expect each_line("lines.txt", each(0..4), (_, _) => {}) fails io.Error { reason: :too_large, .. }
+}

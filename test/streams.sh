@@ -12,9 +12,10 @@ echo hint > typed
 exits_with 2 < typed >&-
 grep -qF 'standard output' errors
 
-for words in rules --help 'explain --help'; do
+echo 'explain => create /a' > set
+for words in rules --help 'explain --help' 'play set 1' 'print set' 'key set' 'mark set typed'; do
   code=0
-  "$PROGRAM" $words 2> errors >&- || code=$?
+  "$PROGRAM" $words < typed 2> errors >&- || code=$?
   [ "$code" = 2 ]
   grep -qF 'standard output' errors
 done

@@ -1,0 +1,49 @@
+#!/usr/bin/env python3
+"""Gives the built program, $PROGRAM, a long set, a large class, and files that are meant to stop it."""
+import os
+import subprocess
+from pathlib import Path
+
+
+def run(*arguments):
+    result = subprocess.run([os.environ["PROGRAM"], *arguments], capture_output=True, timeout=50)
+    assert result.stderr == b"", result.stderr
+    return result.returncode, result.stdout.decode()
+
+
+def totals(marks):
+    return [line for line in marks.splitlines() if not line.startswith(" ")]
+
+
+games = ["explain", "predict"]
+lines = [f"{games[n // 8 % 2]} --seed {n} --calls {n % 8 + 1}" for n in range(2000)]
+lines.append("explain " + "mkdir /a; rmdir /a; " * 100_000 + "=> create /a")
+Path("long").write_text("\n".join(lines))
+Path("key").write_text(run("key", "long")[1])
+code, marks = run("mark", "long", "key")
+assert code == 0 and totals(marks) == ["key: 2001 of 2001"]
+assert run("print", "long")[1].count(" of 2001\n") == 2001
+
+Path("set").write_text("explain => create /a\npredict => create /a\n")
+Path("good").write_text("1: create /a\n")
+GOOD = "good: 1 of 2\n  1 right\n  2 no answer\n"
+assert run("mark", "set", *["good"] * 5000) == (0, GOOD * 5000)
+
+MANY = 200_000
+for contents, total in [
+    (b"1:" + b"mkdir /q; rmdir /q;" * MANY + b"create /a", 1),
+    (b"1:" + b"mkdir /q; rmdir /q;" * MANY, 0),
+    (b"2:" + b"0 0;" * MANY + b"00 c0; 24 01 01; 44 61 01", 1),
+    (b"1: mkdir " + b"/a" * MANY, 0),
+    (b"1: rmdir /a\n" * MANY + b"1: create /a", 1),
+    (b"x\n" * MANY, 0),
+    (b"1:" + b"\xff\0" * MANY, 0),
+]:
+    Path("odd").write_bytes(contents)
+    code, marks = run("mark", "set", "odd", "good")
+    assert code == 0 and totals(marks)[0] == f"odd: {total} of 2" and marks.endswith(GOOD)
+
+# Neither a folder nor a line that no memory could hold stops the rest from being marked.
+os.symlink("/dev/zero", "endless")
+for name in [".", "endless"]:
+    assert run("mark", "set", name, "good") == (2, f"{name}: can't be read\n{GOOD}")
