@@ -1,4 +1,7 @@
 // Judges one answer to a set's puzzle, by entering it in a fresh game.
+import ./calls
+import ./layout { volume_size }
+import ./prediction
 import ./explain_game { ExplainGame }
 import ./predict_game { PredictGame }
 import ./problem { Problem }
@@ -6,7 +9,22 @@ import ./session { Game }
 
 pub type Mark = right(detour: Text?) | wrong(mistake: Text) | refused(reason: Text) | no_answer
 
+// Whether a line is legal calls, or writes, that leave the puzzle's "after" bytes.
+spec fn solves(problem: Problem, answer: Str) -> Bool {
+  (before, after) = (problem.puzzle.before, problem.puzzle.after)
+  match problem.kind {
+    :explain => calls.parse_all(answer) returns made
+      and calls.replay(before, made) is some(end)
+      and end.bytes == after.bytes
+    :predict => prediction.parse_all(answer) returns writes and every at in 0..volume_size {
+      prediction.predicted(before.bytes, writes, at) == after.bytes[at]
+    }
+  }
+}
+
 pub fn judge(problem: Problem, answer: Str) -> Mark {
+  claim (result is :right(_)) == (not answer.is_blank() and solves(problem, answer))
+
   if answer.is_blank() { return :no_answer }
   match problem.kind {
     :explain => judge_in(ExplainGame.new(problem.puzzle), answer)

@@ -1,5 +1,4 @@
 import random
-import ./calls
 import ./problem { GameKind }
 import ./puzzle { CallCount }
 import ./scramble { scramble }

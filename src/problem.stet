@@ -30,6 +30,9 @@ pub fn Problem.parse(line: Str) -> Problem {
 
 // Fails with `Rejected` if the puzzle is to be explained, and fewer calls would do.
 fn Problem.of(kind: GameKind, take puzzle: Puzzle) -> Problem {
+  claim succeeds == (kind is :predict or (old puzzle).is_minimal())
+  claim if succeeds { result.kind == kind and result.puzzle == old puzzle }
+
   if kind is :explain
       and search.shortest(puzzle.before, puzzle.after, puzzle.hidden.size - 1) is some(fewer) {
     fail Rejected { reason: "fewer calls would do, such as `{calls.line_of(fewer)}`" }
