@@ -35,8 +35,8 @@
   The student is told that there's a shorter one.
 - A hint may say to take a call back, but only when it would take more than 8 calls to finish from
   the student's position.
-- Neither an answer nor a line has a limit on its length. `undo` replays the whole answer, so 40,000
-  calls and as many undos take half a minute, which is acceptable.
+- At the prompt, neither an answer nor a line has a limit on its length. `undo` replays the whole
+  answer, so 40,000 calls and as many undos take half a minute, which is acceptable.
 - Every `explain` puzzle has the same sample. It needs a free slot in the root, two free inodes and
   two free blocks. Without those, or if /a is taken, it's refused like any other line.
 - A path's leading slash is optional, and `.` and `..` can't be used in one. C's punctuation, as in
@@ -63,3 +63,5 @@
   is wrong.
 - Bytes that aren't UTF-8 only spoil their own line. Control characters in a refusal or in a file's
   name are printed as U+FFFD.
+- For the largest file that `mark` reads, the machine's memory is its container's if that's less
+  (in cgroup v2), and is taken to be 4 GiB on a system with no /proc.

@@ -41,6 +41,57 @@ ends it quietly with 141.
     echo 'append /u N' | tmp/main explain --seed 3 --calls 1
     echo "10 fe; 27 06; 60 'N'" | tmp/main predict --seed 3 --calls 1
 
+## Problem sets
+A set is a text file with a puzzle on each line, numbered from 1. Here's week3.txt:
+
+    # Week 3: names and inodes
+    explain --seed 3 --calls 1
+    explain mkdir /a; mkdir /b; mkdir /a/c => rename /a/c /b/c
+    predict => create /a; create /b; unlink /a; create /c
+
+A line is a seed's usual puzzle, or your own. In your own, any calls before `=>` make "before" from
+a volume with only the root, and the 1 to 8 calls after it are the puzzle. They all have to be
+legal, and the puzzle has to change a byte. A `predict` puzzle may be roundabout, but an `explain`
+puzzle is turned down if fewer calls would do, and you're shown a shortest answer. Each command
+checks the whole set first, and exits with 2 at the first bad line, or if it's empty or unreadable.
+
+**A set's file gives away the answers.** It has your hidden calls and the seeds, and anyone who has
+it can run `key`. For marked work, hand out only what `print` writes.
+
+    tmp/main play week3.txt 2               # try puzzle 2 at the usual prompt
+    tmp/main print week3.txt > handout.txt  # every puzzle, with no seeds
+    tmp/main key week3.txt                  # a right answer to each
+    tmp/main mark week3.txt ann.txt bo.txt  # mark the students' files
+
+A student puts each answer on one line, in any order, and the last line for a puzzle counts. The key
+has the same form. In both kinds of file, blank lines and those that begin with `#` are skipped.
+If ann.txt has
+
+    Ann, week 3
+    1: create /z; unlink /z; append /u N
+    2: rename /a/c /b/c
+    3: 00 e0; 24 01 01; 28 01 01; 44 'a' 01 'b' 02
+
+and bo.txt only has `1: hint`, then their marks are
+
+    ann.txt: 2 of 3
+      1 right, in 3 calls, though 1 would do
+      2 right
+      3 wrong
+        The first mismatch is at 44, in block 4: the name in slot 2.
+        You have 61 (a), and it should be 63 (c).
+        After . and .., a new name takes the lowest free slot, even in a rename.
+        Call 4, `create /c`, last changes it.
+      line 1 ignored
+    bo.txt: 0 of 3
+      1 refused: there's no call named `hint`.
+      2 no answer
+      3 no answer
+
+`mark` exits with 0 whatever the marks. If a file can't be read, it says so, marks the rest and
+exits with 2. That includes a file of over a hundredth of the machine's memory, since marking it
+could use up the rest. None of these commands writes a file.
+
 ## How hints are found
 src/search.stet is an iterative deepening A* search. It works on src/position.stet, which describes
 a volume in a few words of bits, and src/estimate.stet guides it, by counting the calls that the
@@ -64,7 +115,8 @@ Proved, for code that returns and doesn't panic:
 - Your calls count as solving a puzzle exactly when they're all legal and leave the "after" bytes.
 - The sample calls under an `explain` puzzle are legal on every volume that has no /a, a free slot
   in the root, two free inodes and two free blocks.
-- A puzzle has as many hidden calls as you asked for, they turn "before" into "after", and no fewer
+- Every puzzle has 1 to 8 hidden calls, which turn "before" into a different "after". A seed's has
+  as many as you asked for. In a seed's puzzle, and in any `explain` puzzle of your own, no fewer
   legal calls can, with any paths and letters. src/proofs/board.stet has a map of that proof.
 - A hint's calls are a shortest answer from where you are, even if it was remembered. A hint only
   says to take back your last call when no 8 calls would do, which is never so at the start. Once
@@ -75,8 +127,9 @@ Proved, for code that returns and doesn't panic:
 - In both games, a line that's refused changes nothing, and the calls or writes that a game accepts
   are all added. You're only praised when the puzzle is solved, and the line that solves it ends it.
 - The byte that's picked as the first mismatch is wrong, and every byte before it is right.
-- If it finishes a puzzle or prints the rules, and doesn't exit with 2, it has checked that all of
-  its output was written.
+- An answer to a set's puzzle is judged right exactly when it isn't blank, and reads as legal calls,
+  or as writes, that leave the "after" bytes. The writes that a key is made from leave them too.
+- If a command finishes and doesn't exit with 2, it has checked that all of its output was written.
 
 Checked on every call, so that a slip would be a panic and not a wrong answer:
 - The search's moves are given paths, names and letters, and those calls are replayed from your
@@ -95,6 +148,11 @@ Only tested:
 - That an explanation rightly says what a byte should be, and which call last changed what's wrong.
 - That each game prints its sample, and takes it when you type it back.
 - That an answer gets the same replies and exit code with or without its last line feed.
+- Reading a set, finding each puzzle's answer in a student's file, the handout, and the words and
+  totals that `mark` prints.
+- That `mark` says what a fresh prompt would, and that the key, once printed, gets full marks.
+- That nothing in a student's file stops the marking, or changes another's marks. The memory that
+  marking takes was measured by hand, at up to 33 times the file's size.
 - Reading what you type, and the replies and exit codes. That includes handing your whole line to
   the game, which volumes a reply draws or compares, the words for a hint, and that each command,
   even `undo`, does what `help` says.
