@@ -7,8 +7,8 @@ const assumed_total = 4 << 30
 
 // Returns the machine's bytes of memory, or its container's if that has fewer.
 pub fn total() -> Int {
-  machine =
-    number_in("/proc/meminfo", "MemTotal:").map(kilobytes => kilobytes * 1024) else assumed_total
+  kilobytes = number_in("/proc/meminfo", "MemTotal:")
+  machine = kilobytes?.checked_mul(1024) else assumed_total
   min(machine, number_in("/sys/fs/cgroup/memory.max", "") else machine)
 }
 

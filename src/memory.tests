@@ -11,3 +11,8 @@ test "it's the machine's memory, unless a container has less" {
   Fs.files["/sys/fs/cgroup/memory.max"] = "500000000\n".bytes
   expect total() == 500_000_000
 }
+
+test "a size that can't be true is as good as none" {
+  Fs.files["/proc/meminfo"] = "MemTotal:9223372036854775".bytes
+  expect total() == assumed_total
+}
