@@ -7,7 +7,7 @@ import ./text_file
 // There's an answer for each puzzle, which is blank until a line gives one.
 type Sheet { answers: List<Text>, ignored_lines: List<Int> = [] }
 
-// Marking a file can take about 40 times its size in memory, and running out would end the program.
+// Marking a file can take over 30 times its size in memory, and running out would end the program.
 // tasks.isolated could survive that, but it would slow every session (see memory.stet).
 const memory_per_byte = 100
 

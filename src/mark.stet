@@ -1,9 +1,9 @@
 // Judges one answer to a set's puzzle, by entering it in a fresh game.
 import ./calls
-import ./layout { volume_size }
-import ./prediction
 import ./explain_game { ExplainGame }
+import ./layout { volume_size }
 import ./predict_game { PredictGame }
+import ./prediction
 import ./problem { Problem }
 import ./session { Game }
 
