@@ -1,10 +1,10 @@
 # Notes
 
 ## Open questions about the spec
-- Is it right that a student's file of more than a hundredth of the machine's memory (80 MB of
-  8 GB) gets `can't be read`? Rules 10 and 11 clash there: an answer has no limit on its length, but
-  running out of memory would stop the marking. For now rule 11 wins, and the file gets no marks
-  rather than wrong ones.
+- Is it right that `mkdir -p` counts as one call for each directory that it makes? The ticket doesn't
+  say. If it were a single call, it would beat the stated number of some seeds' puzzles (rule 2), and
+  those can't change (rule 7). So it's short for its plain `mkdir` calls, everywhere. That includes a
+  `predict` puzzle, which lists those calls, and not the `mkdir -p` that its author wrote.
 
 ## Rules that must always hold
 1. If my calls are legal and produce the bytes shown, I'm told that I'm right, whatever the hidden
@@ -21,15 +21,23 @@
    all of its calls are made.
 9. My answer gets the same replies and the same exit code whether or not its last line feed is
    there.
-10. `mark` counts my answer right exactly when that line of calls or writes would solve the puzzle
-    in `play`, and the key always gets full marks.
+10. In a file of up to 4,000,000 bytes, `mark` counts my answer right exactly when that line of
+    calls or writes would solve the puzzle in `play`, and the key always gets full marks. A larger
+    file gets `can't be read`.
 11. Nothing in one student's file can stop the marking, or change another's marks.
 12. In my own `explain` puzzle, the stated number is the true minimum, and following the hints
     solves it.
+13. An accepted `mkdir -p` leaves the same bytes as making each missing directory myself, outermost
+    first.
+14. The same set and students' files get the same marks on every machine.
 
 ## Other rules
 - Every puzzle allows the same eight calls: create, mkdir, append, truncate, link, unlink, rmdir and
   rename.
+- Once it's accepted, a `mkdir -p` is its plain `mkdir` calls, or no call if nothing was missing.
+  Those are what's counted, numbered, listed, printed in a key and taken back by `undo`, and they
+  count toward a puzzle's 8. A hint never uses `-p`.
+- `mkdir -p` with no path, or with several, is told to "write that call as `mkdir -p PATH`".
 - A prediction is of the blocks' contents, byte for byte.
 - A legal answer that produces the shown bytes is right even if it's longer than the stated number.
   The student is told that there's a shorter one.
@@ -63,5 +71,3 @@
   is wrong.
 - Bytes that aren't UTF-8 only spoil their own line. Control characters in a refusal or in a file's
   name are printed as U+FFFD.
-- For the largest file that `mark` reads, the machine's memory is its container's if that's less
-  (in cgroup v2), and is taken to be 4 GiB on a system with no /proc.
