@@ -89,8 +89,8 @@ and bo.txt only has `1: hint`, then their marks are
       3 no answer
 
 `mark` exits with 0 whatever the marks. If a file can't be read, it says so, marks the rest and
-exits with 2. That includes a file of over a hundredth of the machine's memory, since marking it
-could use up the rest. None of these commands writes a file.
+exits with 2. On every machine, that includes a student's file of more than 4,000,000 bytes. None of
+these commands writes a file.
 
 ## How hints are found
 src/search.stet is an iterative deepening A* search. It works on src/position.stet, which describes

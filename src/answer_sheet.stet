@@ -1,6 +1,5 @@
 // One student's file, whose lines are `K: ANSWER`.
 import ./mark
-import ./memory
 import ./problem { Problem }
 import ./text_file
 
@@ -8,14 +7,11 @@ import ./text_file
 type Sheet { answers: List<Text>, ignored_lines: List<Int> = [] }
 
 // Marking a file can take over 30 times its size in memory, and running out would end the program.
-// tasks.isolated could survive that, but it would slow every session (see memory.stet).
-const memory_per_byte = 100
-
-// Returns the size of the largest file that this machine is sure to have room to mark.
-pub fn largest_file() -> Size { memory.total() / memory_per_byte }
+// The limit is the same on every machine, so that the marks are too.
+const max_bytes = 4_000_000
 
 // Marks a file, and returns the lines that go after its name.
-pub fn report(problems: [Problem], path: Path, max_bytes: Size) -> Text {
+pub fn report(problems: [Problem], path: Path) -> Text {
   var sheet = Sheet { answers: List.filled(problems.size, "") }
   text_file.each_line(path, max_bytes, (number, line) => sheet.add(number, line))
 

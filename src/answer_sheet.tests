@@ -1,3 +1,4 @@
+import io
 import system { FakeDisk }
 
 with Fs, Disk, FileInfo, FileControl = FakeDisk.new()
@@ -7,7 +8,6 @@ fn report_on(contents: [u8]) -> Text {
   report(
     [Problem.parse("explain => create /a"), Problem.parse("predict => create /a")],
     "answers.txt",
-    contents.size,
   )
 }
 
@@ -33,4 +33,10 @@ test "an answer can't add lines of its own to the marks" {
 
 test "a second carriage return spoils an answer, as at the prompt" {
   expect report_on("1: create /a\r\r\n").starts_with("0 of 2\n  1 refused: `/a\u{fffd}` isn't")
+}
+
+test "a file may have 4,000,000 bytes, and no more" {
+  full = "1: create /a\n#".pad_end(4_000_000)
+  expect report_on(full) == "1 of 2\n  1 right\n  2 no answer"
+  expect report_on("{full}\n") fails io.Error { reason: :too_large, .. }
 }

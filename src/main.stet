@@ -156,10 +156,9 @@ fn play<G: Game>(take game: G) -> Bool {
 
 // Returns the exit code.
 fn mark_files(problems: [Problem], files: [cli.File]) -> u8 {
-  max_bytes = answer_sheet.largest_file()
   var code: u8 = 0
   for file in files {
-    report = answer_sheet.report(problems, file.path(), max_bytes) catch _ {
+    report = answer_sheet.report(problems, file.path()) catch _ {
       code = 2
       "can't be read"
     }

@@ -43,6 +43,19 @@ for contents, total in [
     code, marks = run("mark", "set", "odd", "good")
     assert code == 0 and totals(marks)[0] == f"odd: {total} of 2" and marks.endswith(GOOD)
 
+# The limit is on the whole file, however it's split into lines.
+LIMIT = 4_000_000
+for start, filler, end in [
+    (b"1: create /a", b" ", b""),
+    (b"1: create /a", b";", b"\r\n"),
+    (b"\xef\xbb\xbf1: create /a", b"\n", b""),
+    (b"#", b"\xff", b"\n1: create /a"),
+]:
+    for name, size in [("full", LIMIT), ("over", LIMIT + 1)]:
+        Path(name).write_bytes(start.ljust(size - len(end), filler) + end)
+    marks = "over: can't be read\n" + GOOD.replace("good", "full")
+    assert run("mark", "set", "over", "full") == (2, marks)
+
 # Neither a folder nor a line that no memory could hold stops the rest from being marked.
 os.symlink("/dev/zero", "endless")
 for name in [".", "endless"]:
