@@ -1,11 +1,11 @@
 import random
 import ./puzzle { CallCount }
-import ./samples { puzzle_of }
+import ./samples { calls_in, puzzle_of }
 import ./scramble { scramble }
 
 fn attempt_with(line: Str) -> Attempt {
   var attempt = Attempt.new(puzzle_of("create /a", "create /t; create /b; unlink /t"))
-  attempt.make(calls.parse_all(line))
+  attempt.make(calls_in(line))
   attempt
 }
 
@@ -25,7 +25,7 @@ test "the same files in other places don't solve it" {
 
 test "a line with a call that isn't legal changes nothing" {
   var attempt = attempt_with("create /t")
-  expect attempt.make(calls.parse_all("create /b; rmdir /t")) fails calls.Rejected { .. }
+  expect attempt.make(calls_in("create /b; rmdir /t")) fails calls.Rejected { .. }
   expect attempt == attempt_with("create /t")
 }
 
@@ -39,10 +39,10 @@ test "undo takes back one call at a time" {
 test "a hint goes on from the student's own calls" {
   var attempt = attempt_with("mkdir /q")
   attempt.find_route()
-  expect attempt.hint() == :finish_with(calls.parse_all("create /b; rmdir /q"))
+  expect attempt.hint() == :finish_with(calls_in("create /b; rmdir /q"))
   attempt = attempt_with("append /a X; mkdir /q; create /b; rmdir /q")
   attempt.find_route()
-  expect attempt.hint() == :finish_with(calls.parse_all("truncate /a"))
+  expect attempt.hint() == :finish_with(calls_in("truncate /a"))
 }
 
 test "a hint steps back from a position that's too far from the end" {
@@ -104,11 +104,11 @@ test "a long answer keeps only its latest routes, and undo still gets the right 
   var attempt = attempt_with("mkdir /q")
   for _ in 0..20 {
     attempt.find_route()
-    attempt.make(calls.parse_all("append /a X; truncate /a"))
+    attempt.make(calls_in("append /a X; truncate /a"))
   }
 
   expect attempt.routes.size == routes_kept
   for _ in 0..40 { _ = attempt.undo() }
   attempt.find_route()
-  expect attempt.hint() == :finish_with(calls.parse_all("create /b; rmdir /q"))
+  expect attempt.hint() == :finish_with(calls_in("create /b; rmdir /q"))
 }

@@ -70,9 +70,21 @@ pub data Rejected { reason: Text }
 // The reason may quote what was typed, so this makes it safe to print.
 pub fn Rejected.message(self) -> Text { "{printf.replace_control_chars(@reason)}." }
 
-// Reads a call such as `link /a /b/c`. C's `link("/a", "/b/c")` will do too.
-pub fn Call.parse(text: Str) -> Call {
+// What can be written between semicolons. `mkdir -p` isn't a ninth call, but is short for a `mkdir`
+// of each directory that's missing. As one call, it could beat a puzzle's stated minimum.
+pub type Step = call(Call) | mkdir_p(Names)
+
+// Reads a step such as `link /a /b/c`. C's `link("/a", "/b/c")` will do too.
+fn Step.parse(text: Str) -> Step {
   words = text.split_in(separators).filter(word => not word.is_empty())
+  match words {
+    ["mkdir", "-p", path] => :mkdir_p(parse_path(path))
+    ["mkdir", "-p", ..] => fail Rejected { reason: "write that call as `mkdir -p PATH`" }
+    else => :call(Call.parse(words))
+  }
+}
+
+fn Call.parse(words: [Str]) -> Call {
   word = words.first() else ""
   verb = Verb.from_name(word) else fail Rejected { reason: "there's no call named `{word}`" }
   match (verb, words[1..]) {
@@ -148,16 +160,17 @@ pub fn Call.run(self, before: Volume) -> Volume {
   claim @effect(before.contents()) == if succeeds { result.contents() } else { none }
 
   var after = before
-  after.apply(@resolve(before)) catch e {
-    reason = match e {
-      volume.Refusal(refusal) => copy refusal.reason
-      Rejected(rejected) => rejected.reason
-    }
-
-    fail Rejected { reason: "`{@text()}` isn't legal here: {reason}" }
-  }
-
+  @apply_to(edit after) catch rejected { fail not_legal(@text(), rejected) }
   after
+}
+
+// Fails with just the reason, which doesn't name the call.
+fn Call.apply_to(self, edit on: Volume) {
+  on.apply(@resolve(on)) catch volume.Refusal(refusal) { fail Rejected { reason: refusal.reason } }
+}
+
+fn not_legal(step: Str, rejected: Rejected) -> Rejected {
+  Rejected { reason: "`{step}` isn't legal here: {rejected.reason}" }
 }
 
 pub fn run_all(before: Volume, calls: [Call]) -> Volume {
@@ -288,14 +301,61 @@ fn not_directory(path: [Name]) -> Rejected {
   Rejected { reason: "{path_text(path)} isn't a directory" }
 }
 
-// Reads calls that are separated by semicolons.
-pub fn parse_all(line: Str) -> List<Call> {
-  var parsed = List<Call>()
+// Returns the calls that a line stands for, if it starts from this volume.
+pub fn parse_all(line: Str, before: Volume) -> List<Call> { spell_out(before, parse_steps(line)) }
+
+// Reads steps that are separated by semicolons.
+pub fn parse_steps(line: Str) -> List<Step> {
+  var parsed = List<Step>()
   for part in line.split(';') {
-    if not part.is_blank() { parsed.push(Call.parse(part)) }
+    if not part.is_blank() { parsed.push(Step.parse(part)) }
   }
 
   parsed
+}
+
+// Replaces each `mkdir -p` with its calls. This only runs what it has to in order to know them, so
+// it's left to the caller to find whether the calls after the last `mkdir -p` are legal.
+fn spell_out(before: Volume, take steps: List<Step>) -> List<Call> {
+  var made = List<Call>(), current = before, run_count = 0
+  for step in take steps {
+    match take step {
+      :call(call) => made.push(call)
+      :mkdir_p(path) => {
+        current = run_all(current, made[run_count..])
+        more = make_directories(edit current, path) catch rejected {
+          fail not_legal("mkdir -p {path_text(path)}", rejected)
+        }
+
+        made.append(more)
+        run_count = made.size
+      }
+    }
+  }
+
+  made
+}
+
+// Makes each directory along the path that's missing, and returns the calls that did it.
+fn make_directories(edit on: Volume, path: [Name]) -> List<Call> {
+  var made = List<Call>()
+  for at in count_directories(on, path)..path.size {
+    call = Call.mkdir(path[..=at])
+    call.apply_to(edit on)
+    made.push(call)
+  }
+
+  made
+}
+
+// Returns how many of a path's names are there already, and fails if one of them is a file.
+fn count_directories(on: Volume, path: [Name]) -> Size {
+  for at in 0..path.size {
+    inode = look_up(on, path[..=at]) catch _ { return at }
+    if not on.is_directory(inode) { fail not_directory(path[..=at]) }
+  }
+
+  path.size
 }
 
 // Returns a call that performs the operation on this volume.

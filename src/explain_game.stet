@@ -7,10 +7,11 @@ import ./mismatch
 import ./puzzle { Puzzle, max_calls }
 import ./session { Game, Medium }
 import ./view { Column }
+import ./volume { Volume }
 
 const list_of_calls = "The calls are {Verb.all.map(verb => verb.name).join(", ")}."
 const sample = "mkdir /a; create /a/b; append /a/b X"
-const sample_calls: List<Call> = calls.parse_all(sample)
+const sample_calls: List<Call> = calls.parse_all(sample, Volume.new())
 
 // The sample is legal wherever there's no /a, and a root slot, two inodes and two blocks are free.
 pub proof fn sample_is_legal(held: Contents, inodes: [Inode; 2], blocks: [Block; 2]) {
@@ -61,12 +62,14 @@ pub ExplainGame is Game {
 
   fn enter(edit self, line: Str) -> Bool fails Rejected {
     claim succeeds
-      == (calls.parse_all(line) returns more
+      == (calls.parse_all(line, old @attempt.current) returns more
         and calls.replay(@attempt.puzzle.before, old @attempt.made + more) is not none)
-    claim if succeeds { @attempt.made == old @attempt.made + calls.parse_all(line) }
+    claim if succeeds {
+      @attempt.made == old @attempt.made + calls.parse_all(line, old @attempt.current)
+    }
 
     had = @attempt.made.size
-    @attempt.make(calls.parse_all(line))
+    @attempt.make(calls.parse_all(line, @attempt.current))
     had < @minimum() <= @attempt.made.size
   }
 

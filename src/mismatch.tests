@@ -1,4 +1,4 @@
-import ./samples { made_by }
+import ./samples { calls_in, made_by }
 
 fn explanation(actual: Image, expected: Image) -> List<Text> {
   at = first_mismatch(actual, expected) else return []
@@ -63,7 +63,7 @@ test "the wrong blocks are listed" {
 }
 
 test "a byte is traced to the last call that changed it" {
-  made = calls.parse_all("create /a; link /a /b; append /a X")
+  made = calls_in("create /a; link /a /b; append /a X")
   actual = calls.run_all(Volume.new(), made).bytes
   expect last_change(Volume.new(), made, actual, made_by("create /a").bytes, 0x25) == 1
   expect last_change(Volume.new(), made, actual, made_by("mkdir /a").bytes, 0x21) is none

@@ -1,4 +1,4 @@
-import ./samples { made_by, puzzle_of, sample_in }
+import ./samples { calls_in, made_by, puzzle_of, sample_in }
 
 // Returns the reply to the last of these lines.
 fn reply_to(lines: [Str]) -> Text {
@@ -41,7 +41,7 @@ test "a missed bit is traced to the call that changes that bit, and not another 
 }
 
 test "the calls may be roundabout, and a byte is traced to the last that changes it" {
-  roundabout = Puzzle.of(made_by(""), calls.parse_all("create /a; unlink /a; create /b"))
+  roundabout = Puzzle.of(made_by(""), calls_in("create /a; unlink /a; create /b"))
   var conversation = session.start(PredictGame.new(roundabout))
   expect conversation.respond("check").ends_with("Call 3, `create /b`, last changes it.")
   expect conversation.respond("00 c0; 24 01 01; 44 'b' 01") == "Right! Every byte matches."

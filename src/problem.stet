@@ -21,8 +21,8 @@ pub fn Problem.parse(line: Str) -> Problem {
   rest = start.trim_prefix(word)
   match hidden {
     some(text) => {
-      before = calls.run_all(Volume.new(), calls.parse_all(rest))
-      Problem.of(kind, Puzzle.of(before, calls.parse_all(text)))
+      before = calls.run_all(Volume.new(), calls.parse_all(rest, Volume.new()))
+      Problem.of(kind, Puzzle.of(before, calls.parse_all(text, before)))
     }
     none => Problem { kind, puzzle: seeded_puzzle(rest) }
   }

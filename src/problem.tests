@@ -1,7 +1,7 @@
 import random
 import ./calls { Call }
 import ./explain_game { ExplainGame }
-import ./samples { made_by, tangle }
+import ./samples { calls_in, made_by, tangle }
 import ./scramble { scramble }
 import ./session
 
@@ -110,7 +110,7 @@ test "my own puzzle, or the shorter one that's offered, takes as many hints as i
   if current == before { return }
   if reason_for("{start} {hidden}").strip_prefix("fewer calls would do, such as ") is some(fewer) {
     hidden = fewer.trim_chars("`")
-    expect calls.parse_all(hidden).size < count
+    expect calls_in(hidden).size < count
   }
 
   problem = Problem.parse("{start} {hidden}")

@@ -1,16 +1,19 @@
 // Volumes and puzzles for the other tests.
 import random
-import ./calls
+import ./calls { Call }
 import ./layout { inode_count }
 import ./plain_search { list_operations }
 import ./puzzle { Puzzle }
 import ./volume { NewEntry, Operation, Volume }
 
+// Returns the calls that a line stands for on a new volume.
+pub fn calls_in(line: Str) -> List<Call> { calls.parse_all(line, Volume.new()) }
+
 // Returns a new volume after calls such as "mkdir /a; create /a/b".
-pub fn made_by(line: Str) -> Volume { calls.run_all(Volume.new(), calls.parse_all(line)) }
+pub fn made_by(line: Str) -> Volume { calls.run_all(Volume.new(), calls_in(line)) }
 
 pub fn puzzle_of(setup: Str, hidden: Str) -> Puzzle {
-  Puzzle.minimal(made_by(setup), calls.parse_all(hidden))
+  Puzzle.minimal(made_by(setup), calls.parse_all(hidden, made_by(setup)))
     else panic("the hidden calls are the shortest")
 }
 

@@ -1,6 +1,6 @@
 import random
 import ./plain_search
-import ./samples { made_by, tangle }
+import ./samples { calls_in, made_by, tangle }
 import ./scramble { scramble }
 
 fn answer_to(setup: Str, hidden: Str, limit: Size = 8) -> Text? {
@@ -77,7 +77,7 @@ fn every_call(names: Str, letters: Str, max_depth: Int) -> List<Call> {
     }
   }
 
-  lines.map(line => Call.parse(line))
+  lines.flat_map(line => calls_in(line))
 }
 
 test "it agrees with a breadth-first search of every call" {
