@@ -41,6 +41,11 @@ ends it quietly with 141.
     echo 'append /u N' | tmp/main explain --seed 3 --calls 1
     echo "10 fe; 27 06; 60 'N'" | tmp/main predict --seed 3 --calls 1
 
+Wherever calls are written, `mkdir -p PATH` makes each directory along PATH that's missing, outermost
+first. If PATH is a directory already, it changes nothing. It's refused if any name along PATH is a
+file, or if there isn't room for them all. It's only a short way to write those `mkdir` calls, so on
+an empty volume `mkdir -p /a/b` counts as two, and is shown as `mkdir /a; mkdir /a/b`.
+
 ## Problem sets
 A set is a text file with a puzzle on each line, numbered from 1. Here's week3.txt:
 

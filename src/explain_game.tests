@@ -116,3 +116,23 @@ test "the sample needs just a slot in the root, two inodes and two blocks" {
   one_block = "{crowded}; append /f X"
   expect not makes_sample(puzzle_of(each(no_slot, one_inode, one_block), "unlink /b"))
 }
+
+test "mkdir -p counts as the calls that it stands for" {
+  expect reply_to(["mkdir -p /"]).starts_with("0 calls made.")
+  expect reply_to(["mkdir -p /q/r", "mkdir -p /q", "mine"])
+    .ends_with("Your calls: mkdir /q; mkdir /q/r")
+  expect reply_to(["mkdir -p /q/r", "undo"]).starts_with("Took back `mkdir /q/r`. 1 call made.")
+  expect reply_to(["mkdir -p /q/r/s"]).ends_with("Your call 1, `mkdir /q`, last changed it.")
+  expect reply_to(["mkdir -p /q/r; rmdir /q/r; create /b; rmdir /q"])
+    .starts_with("Right! You got the same bytes, in 5 calls, though 3 would do.")
+}
+
+test "a mkdir -p that runs out of room leaves none of its directories behind" {
+  expect reply_to(["mkdir -p /b/c/d/e/f/g/h", "mine"]) == reply_to(["mine"])
+}
+
+test "mkdir -p doesn't beat a puzzle's stated number" {
+  var conversation = session.start(ExplainGame.new(puzzle_of("", "mkdir /a; mkdir /a/b")))
+  expect conversation.respond("show").contains("It takes 2 calls")
+  expect conversation.respond("mkdir -p /a/b") == "Right! That's just what happened."
+}

@@ -44,6 +44,7 @@ test "the rules can be read before a puzzle or during one" with scenarios {
   with_tool(() => {
     result = run_command("rules")
     expect result.exit_code == 0 and result.stdout.contains("append PATH LETTER")
+    expect result.stdout.contains("`mkdir -p PATH` is short for")
     expect run_command("predict", input: "help\nrules\n").stdout.contains(result.stdout)
   })
 }

@@ -3,6 +3,7 @@
 // volume that has the same bytes is a sound one.
 import random
 import ./calls { Call, Names }
+import ./samples { calls_in, made_by }
 import ./volume { Volume }
 
 type Link { path: Names, slot: Int, inode: Int }
@@ -162,6 +163,47 @@ test "the same calls are legal as in the plain file system, and leave the same b
       expect actual.bytes == model.bytes()
     } else {
       expect call.run(actual) fails calls.Rejected { .. }
+    }
+  }
+}
+
+// Returns the model after `mkdir -p`, and the calls that I'd have made myself.
+fn Model.after_mkdir_p(self, path: Names) -> (Model, List<Call>)? {
+  var next = self, made = List<Call>()
+  for size in 1..=path.size {
+    start = copy path[..size]
+    if next.inode_of_kind(start, false) is not none { return none }
+    if next.inode(start) is none {
+      next = try next.after(:mkdir(start))
+      made.push(:mkdir(start))
+    }
+  }
+
+  (next, made)
+}
+
+test "mkdir -p leaves the same bytes as making each missing directory, anywhere in a line" (
+  seed: u64,
+) {
+  var rng = random.new(seed), model = Model.new(), line = "", made = List<Call>()
+  for _ in 0..100 {
+    if rng.chance(0.8) {
+      call = model.random_call(edit rng)
+      model = model.after(call) else continue
+      line.add("{call.text()};")
+      made.push(call)
+      continue
+    }
+
+    var path = model.random_path(edit rng, 0.0)
+    for _ in 0..rng.below(4) { path.push('a' + u8(rng.below(3))) }
+    longer = "{line}{Call.mkdir(path).text().replace(" ", " -p ")};"
+    if model.after_mkdir_p(path) is some((next, more)) {
+      made.extend(more)
+      (model, line) = (next, longer)
+      expect calls_in(line) == made and made_by(line).bytes == model.bytes()
+    } else {
+      expect calls_in(longer) fails calls.Rejected { .. }
     }
   }
 }

@@ -22,6 +22,11 @@ pub fn text() -> Text {
 
     {verbs.join("\n")}
 
+    `mkdir -p PATH` is short for a mkdir of each directory along PATH that's
+    missing, outermost first, and counts as that many calls. If none is missing, it
+    does nothing. It's refused if any name along PATH is a file, or if there isn't
+    room for them all.
+
     A call always takes the lowest free inode, the lowest free block and the lowest
     free slot, and whatever it frees is zeroed. A link count is how many entries
     name the inode, counting . and .. too. rename adds the new name before it
