@@ -2,7 +2,7 @@
 //
 //   GAME --seed S --calls N
 //   GAME SETUP => CALLS
-import ./calls { Rejected }
+import ./calls { Call, Rejected }
 import ./prediction
 import ./puzzle { CallCount, Puzzle, max_calls }
 import ./search
@@ -22,10 +22,17 @@ pub fn Problem.parse(line: Str) -> Problem {
   match hidden {
     some(text) => {
       before = calls.run_all(Volume.new(), calls.parse_all(rest, Volume.new()))
-      Problem.of(kind, Puzzle.of(before, calls.parse_all(text, before)))
+      Problem.of(kind, Puzzle.of(before, hidden_calls(text, before)))
     }
     none => Problem { kind, puzzle: seeded_puzzle(rest) }
   }
+}
+
+// A `mkdir -p` may stand for no calls, but "this has 0" would puzzle its author.
+fn hidden_calls(text: Str, before: Volume) -> List<Call> {
+  hidden = calls.parse_all(text, before)
+  if hidden.is_empty() and not calls.parse_steps(text).is_empty() { fail puzzle.no_change() }
+  hidden
 }
 
 // Fails with `Rejected` if the puzzle is to be explained, and fewer calls would do.

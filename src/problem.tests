@@ -1,5 +1,4 @@
 import random
-import ./calls { Call }
 import ./explain_game { ExplainGame }
 import ./samples { calls_in, made_by, tangle }
 import ./scramble { scramble }
@@ -61,6 +60,12 @@ test "a bad line says why, in either game" {
     ("=> {nine}"[..], "a puzzle has from 1 to 8 calls, and this has 9"),
     ("=> create /a; unlink /a", "the puzzle's calls change no byte"),
     ("create /a => truncate /a", "the puzzle's calls change no byte"),
+    ("mkdir -p /a/b => mkdir -p /a", "the puzzle's calls change no byte"),
+    ("create /f => mkdir -p /f", "`mkdir -p /f` isn't legal here: /f isn't a directory"),
+    (
+      "=> mkdir -p /a/b/c/d/e/f/g; rename /a /b; rename /b /c",
+      "a puzzle has from 1 to 8 calls, and this has 9",
+    ),
   )
 
   expect reason_for("{each(GameKind.all).name} {rest}") == reason
@@ -70,6 +75,12 @@ test "only a prediction may be roundabout" {
   rest = "create /f => link /f /g; unlink /f"
   expect reason_for("explain {rest}") == "fewer calls would do, such as `rename /f /g`"
   expect Problem.parse("predict {rest}").puzzle.hidden.size == 2
+}
+
+test "a puzzle's mkdir -p is the calls that it stands for" {
+  kind = each(GameKind.all).name
+  expect Problem.parse("{kind} mkdir -p /a/b => mkdir -p /a; mkdir -p /a/b/c/d")
+    == Problem.parse("{kind} mkdir /a; mkdir /a/b => mkdir /a/b/c; mkdir /a/b/c/d")
 }
 
 // Returns calls that get in each other's way, and may fill the volume, as a seed's seldom do.

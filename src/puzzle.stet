@@ -38,12 +38,11 @@ pub fn Puzzle.of(before: Volume, hidden: [Call]) -> Puzzle {
   }
 
   after = calls.run_all(before, hidden)
-  if after.bytes == before.bytes {
-    fail Rejected { reason: "the puzzle's calls change no byte" }
-  }
-
+  if after.bytes == before.bytes { fail no_change() }
   Puzzle { before, hidden, after }
 }
+
+pub fn no_change() -> Rejected { Rejected { reason: "the puzzle's calls change no byte" } }
 
 // Returns none unless the calls make a puzzle, and fewer wouldn't do.
 pub fn Puzzle.minimal(before: Volume, hidden: [Call]) -> Puzzle? {

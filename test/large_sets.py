@@ -35,6 +35,8 @@ for contents, total in [
     (b"1:" + b"mkdir /q; rmdir /q;" * MANY, 0),
     (b"2:" + b"0 0;" * MANY + b"00 c0; 24 01 01; 44 61 01", 1),
     (b"1: mkdir " + b"/a" * MANY, 0),
+    (b"1: mkdir -p " + b"/a" * MANY, 0),
+    (b"1:" + b"mkdir -p q;rmdir q;" * MANY + b"create /a", 1),
     (b"1: rmdir /a\n" * MANY + b"1: create /a", 1),
     (b"x\n" * MANY, 0),
     (b"1:" + b"\xff\0" * MANY, 0),
