@@ -117,12 +117,16 @@ Proved, for code that returns and doesn't panic:
 - Every volume is a sound file system. The bitmaps and link counts are right, no block has two
   owners, every name leads to an inode that's in use, every such inode can be reached from the root,
   no directory has a name twice, `.` and `..` are right, and whatever isn't in use is zero.
+- A `mkdir -p` is accepted exactly when no name along its path is a file, and a `mkdir` of each
+  missing directory, outermost first, is legal. It then stands for just those calls, wherever it is
+  in a line, so it leaves their bytes, and its path is a directory.
 - Your calls count as solving a puzzle exactly when they're all legal and leave the "after" bytes.
 - The sample calls under an `explain` puzzle are legal on every volume that has no /a, a free slot
   in the root, two free inodes and two free blocks.
 - Every puzzle has 1 to 8 hidden calls, which turn "before" into a different "after". A seed's has
   as many as you asked for. In a seed's puzzle, and in any `explain` puzzle of your own, no fewer
-  legal calls can, with any paths and letters. src/proofs/board.stet has a map of that proof.
+  legal calls can, with any paths and letters, where a `mkdir -p` counts once for each directory that
+  it makes. src/proofs/board.stet has a map of that proof.
 - A hint's calls are a shortest answer from where you are, even if it was remembered. A hint only
   says to take back your last call when no 8 calls would do, which is never so at the start. Once
   you make a hint's first call, the next hint has one call fewer. So following the hints ends.
@@ -157,7 +161,10 @@ Only tested:
   totals that `mark` prints.
 - That `mark` says what a fresh prompt would, and that the key, once printed, gets full marks.
 - That nothing in a student's file stops the marking, or changes another's marks. The memory that
-  marking takes was measured by hand, at up to 33 times the file's size.
+  marking takes was measured by hand, at up to 33 times the file's size, or about 130 MB.
+- That a student's file of 4,000,000 bytes is marked, and a larger one isn't.
+- Reading `-p`, the reason that a `mkdir -p` is refused with, and that each part of a set's line is
+  spelled out from the right volume.
 - Reading what you type, and the replies and exit codes. That includes handing your whole line to
   the game, which volumes a reply draws or compares, the words for a hint, and that each command,
   even `undo`, does what `help` says.

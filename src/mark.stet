@@ -13,7 +13,8 @@ pub type Mark = right(detour: Text?) | wrong(mistake: Text) | refused(reason: Te
 spec fn solves(problem: Problem, answer: Str) -> Bool {
   (before, after) = (problem.puzzle.before, problem.puzzle.after)
   match problem.kind {
-    :explain => calls.parse_all(answer, before) returns made
+    :explain => calls.parse_steps(answer) returns steps
+      and calls.spelled_out(before, steps) is some(made)
       and calls.replay(before, made) is some(end)
       and end.bytes == after.bytes
     :predict => prediction.parse_all(answer) returns writes and every at in 0..volume_size {
