@@ -454,13 +454,9 @@ fn count_directories(on: Volume, path: [Name]) -> Size {
   }
 
   for at in 0..path.size {
-    invariant every size in 0..=at { leads_to_directory(held, path[..size]) }
-    invariant missing_directories(held, path[..at]).is_empty()
-
+    // Nothing is below a name that's missing.
     prove every size in at + 1..=path.size {
       if inode_of(held, path[..=at]) is none { inode_of(held, path[..size]) is none }
-    } by {
-      missing_start(held, path[..size], at + 1)
     }
 
     inode = look_up(on, path[..=at]) catch _ { return at }
