@@ -111,43 +111,53 @@ about 0.4 ms, of which over half goes on starting any process at all.
     bench/class.py time tmp/main tmp/class     # after it: fails if any reply differs
 
 ## What's proved, and what isn't
-Proved, for code that returns and doesn't panic:
-- A call is legal exactly when src/contents.stet says so, and leaves what that says. That file is
-  the rules, written for claims, and what it describes decides every byte of the volume.
+The proofs start once a line has been read as calls or writes, and end before a reply is put into
+words. They don't show that the program always replies: it might still crash, or search for ever.
+
+Proved:
+- A call is legal exactly when the rules in src/contents.stet say so, and leaves exactly the bytes
+  that they describe.
 - Every volume is a sound file system. The bitmaps and link counts are right, no block has two
   owners, every name leads to an inode that's in use, every such inode can be reached from the root,
   no directory has a name twice, `.` and `..` are right, and whatever isn't in use is zero.
 - A `mkdir -p` is accepted exactly when no name along its path is a file, and a `mkdir` of each
-  missing directory, outermost first, is legal. It then stands for just those calls, wherever it is
-  in a line, so it leaves their bytes, and its path is a directory.
+  missing directory, outermost first, is legal. It leaves the same bytes as those calls, wherever it
+  is in a line, and its path is then a directory.
 - Your calls count as solving a puzzle exactly when they're all legal and leave the "after" bytes.
-- The sample calls under an `explain` puzzle are legal on every volume that has no /a, a free slot
-  in the root, two free inodes and two free blocks.
-- Every puzzle has 1 to 8 hidden calls, which turn "before" into a different "after". A seed's has
-  as many as you asked for. In a seed's puzzle, and in any `explain` puzzle of your own, no fewer
-  legal calls can, with any paths and letters, where a `mkdir -p` counts once for each directory that
-  it makes. src/proofs/board.stet has a map of that proof.
-- A hint's calls are a shortest answer from where you are, even if it was remembered. A hint only
-  says to take back your last call when no 8 calls would do, which is never so at the start. Once
-  you make a hint's first call, the next hint has one call fewer. So following the hints ends.
-- A prediction's bytes are the "before" bytes with your writes applied in order. `undo` drops just
-  the last write, and it's solved exactly when every byte is the "after" one.
+- The sample calls under an `explain` puzzle are legal whenever /a isn't taken, and there's a free
+  slot in the root, two free inodes and two free blocks.
+- Every puzzle has 1 to 8 hidden calls, which turn "before" into a different "after". A seed's
+  puzzle has as many as you asked for.
+- No answer is shorter than the hidden calls, except in a `predict` puzzle that you wrote yourself.
+  A `mkdir -p` counts once for each directory that it makes. src/proofs/board.stet has a map of this
+  proof.
+- From where you are, no answer is shorter than the one that a hint leads along. Once you make the
+  hint's call, the next hint has one call fewer to go. A hint only says to take back your last call
+  when it would take more than 8 calls to finish, which is never so at the start.
+- A prediction's bytes are the "before" bytes with your writes applied in order. Taking one back
+  drops just the last, and it's solved exactly when every byte is the "after" one.
 - In a prediction, a hint's bytes are all right, and at least one of them is one that you had wrong.
-- In both games, a line that's refused changes nothing, and the calls or writes that a game accepts
-  are all added. You're only praised when the puzzle is solved, and the line that solves it ends it.
+- In both games, a line that's refused changes nothing, and one that's accepted has all of its calls
+  or writes added. You're only praised when the puzzle is solved, and the line that solves it ends it.
 - The byte that's picked as the first mismatch is wrong, and every byte before it is right.
-- An answer to a set's puzzle is judged right exactly when it isn't blank, and reads as legal calls,
-  or as writes, that leave the "after" bytes. The writes that a key is made from leave them too.
-- If a command finishes and doesn't exit with 2, it has checked that all of its output was written.
+- `mark` judges an answer right exactly when it isn't blank, and its calls are legal and leave the
+  "after" bytes, or its writes leave them. The calls or writes in a key leave them too.
 
-Checked on every call, so that a slip would be a panic and not a wrong answer:
-- The search's moves are given paths, names and letters, and those calls are replayed from your
-  position. They have to be legal, and reach the "after" bytes.
-- An operation that the search or the puzzle maker chooses has to name inodes and entries that are
-  in use. For your own calls, that's proved.
+Checked on every call, so that a slip would stop the program and not give a wrong answer:
+- The answer that a hint leads along is legal, and solves the puzzle from where you are. So if you
+  keep following the hints, you solve it. The shorter answer that a set's author is shown is checked
+  in the same way.
+- A call that the search or the puzzle maker chooses only acts on inodes and names that exist. For
+  your own calls, that's proved.
 
 Only tested:
 - That those checks pass, and that a search or the making of a puzzle ends, and how soon.
+- Reading what you type, including `-p`, and handing your whole line to the game.
+- The replies and exit codes. That includes the number of calls that a puzzle or a hint prints, the
+  reason for a refusal, which volumes a reply draws or compares, and that each command, even `undo`,
+  does what `help` says.
+- That lost output gives exit code 2. It's proved that a command tries to write all of its replies
+  before it ends with another code, but not that it notices a failure.
 - That the same options give the same puzzle. src/puzzle.tests records 506 seeds at every length.
 - That the rules which a student reads are the ones in src/contents.stet. The calls are compared
   with a plain model that was written separately.
@@ -157,17 +167,13 @@ Only tested:
 - That an explanation rightly says what a byte should be, and which call last changed what's wrong.
 - That each game prints its sample, and takes it when you type it back.
 - That an answer gets the same replies and exit code with or without its last line feed.
-- Reading a set, finding each puzzle's answer in a student's file, the handout, and the words and
-  totals that `mark` prints.
+- That each line of a set gives the puzzle that its author wrote, with or without `mkdir -p`.
+- Finding each puzzle's answer in a student's file, the handout, and the words and totals that
+  `mark` prints.
 - That `mark` says what a fresh prompt would, and that the key, once printed, gets full marks.
 - That nothing in a student's file stops the marking, or changes another's marks. The memory that
   marking takes was measured by hand, at up to 33 times the file's size, or about 130 MB.
 - That a student's file of 4,000,000 bytes is marked, and a larger one isn't.
-- Reading `-p`, the reason that a `mkdir -p` is refused with, and that each part of a set's line is
-  spelled out from the right volume.
-- Reading what you type, and the replies and exit codes. That includes handing your whole line to
-  the game, which volumes a reply draws or compares, the words for a hint, and that each command,
-  even `undo`, does what `help` says.
 
 The true minimum is tested too, at every length up to 8, in src/minimum.tests. That shares nothing
 with the proof, so it still guards a change to the search while the proof is being mended. For a
