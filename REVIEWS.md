@@ -54,3 +54,47 @@ than about 4,100 bytes, which none of seeds 0 to 99,999 does at 8 calls.
   `predict => mkdir -p /a/b/c/d/e; create /x; create /y; append /x A; append /y B` is turned down
   as 9 calls, though its author wrote 5. And a `predict` puzzle can't ask what a `mkdir -p` does,
   since it shows the plain calls.
+
+## 2027-01-08, second review, of 27f23d9
+
+### What was tried
+- About 50,000 sessions on crowded volumes with few names, where the search has to reuse and swap
+  them. 28,000 had no free inode, and 2,500 no free block. Legal and illegal calls, `undo`, `reset`
+  and `mine` were mixed with 300,000 hints, which were then followed to the end. A separate model
+  agreed on what's legal, the drawings' bytes and stars, the shorter answers shown to a set's author,
+  and when a puzzle is solved. Each hint's count fell by one, and nothing panicked.
+- 400,000 seeded puzzles of every length, half with seeds from the whole 64-bit range. Every key got
+  full marks.
+- Volumes built by hand so that the search's estimate is far too low, and then a hunt from those.
+- A real terminal, with Ctrl-D, Ctrl-C, a resize and a suspension. Non-blocking streams, and a
+  student, a file and a reader that each stalled for seven minutes.
+- Odd names for students' files, and 5,000 files with 20 descriptors. Files that were cut short,
+  joined together, or replaced or removed during a run. A report added to the file that it marks.
+
+### Bugs
+No new one was found. Bug 1 above hasn't been mended, as the code is unchanged.
+
+### For the owner to decide
+- **A hint can take over two seconds.** README.md gives 64 ms as the slowest found, and the review
+  above 0.15 s. This one takes 1.7 s, and the slowest like it took 2.6 s and 85 MB:
+
+      s='create /f; create /t; append /t X; append /f A; unlink /t; append /f B'
+      s="$s; mkdir -p /a/a/a/a/a/a"
+      d=
+      for i in 1 2 3 4 5 6; do d=$d/a; for n in m n o p; do s="$s; link /f $d/$n"; done; done
+      echo "explain $s => link /f /z" > set.txt
+      printf 'link /f /z; truncate /f\nhint\n' | tmp/main play set.txt 1
+
+  The hint is right. This was only seen on an author's own volume, with no free inode, and one file
+  that has many names and its blocks out of order. Is it quick enough for SPEC.md's "live hints"?
+- **A handout's seeds can be recovered.** For marked work, README.md says to hand out only what
+  `print` writes. But a student can `print` a set of a million seeds, look for the handout's drawing,
+  and run `key`. That found `--seed 777215 --calls 5` in 16 s. The seeds that the program picks are
+  all below 1,000,000, and README.md's are 3 and 7. Should it advise a long random seed?
+- **One puzzle in both games gives away both answers.** A set with `explain --seed 3 --calls 1` and
+  `predict --seed 3 --calls 1` is accepted without a warning. Its handout shows the hidden call under
+  the second, and the "after" bytes in the first.
+- **A line that isn't meant as an answer can replace one.** After a right `2: rename /a/c /b/c`, the
+  line `2:30pm lab section` gets puzzle 2 refused. An unfilled form of `1:`, `2:` and `3:` below three
+  right answers gets `no answer` for each, and 0 of 3. Both follow the rule that the last line
+  counts. As with `10: fc` above, it would help if the report said that a puzzle was answered twice.
