@@ -417,6 +417,67 @@ test "nothing in one file changes another's marks" (lines: List<(u8, List<u8>)>)
   })
 }
 
+// Marks one file against README.md's set, and checks what's printed after the file's name.
+fn expect_marks(contents: [u8], marks: Str) {
+  write_file("week3.txt", week3.short_set)
+  write_file("ann.txt", contents)
+  expect run_command("mark week3.txt ann.txt") == CommandResult { stdout: "ann.txt: {marks}\n" }
+}
+
+const full_marks = "3 of 3\n  1 right\n  2 right\n  3 right"
+
+test "an unfilled form replaces nothing" with scenarios {
+  with_tool(() => {
+    expect_marks("{week3.short_key}1:\n2: \n3:\n", full_marks)
+    expect_marks(
+      "1:\n2:\n3:\n2: rename /a/c /b/c\n",
+      "1 of 3\n  1 no answer\n  2 right\n  3 no answer",
+    )
+  })
+}
+
+test "the report names an answer that a stray line replaced" with scenarios {
+  marks = """
+    2 of 3
+      1 right
+      2 refused: there's no call named `30pm`.
+      3 right
+      line 2 replaced by line 4
+    """
+
+  with_tool(() => expect_marks("{week3.short_key}2:30pm lab section\n", marks))
+}
+
+test "replaced and ignored lines are named in order" with scenarios {
+  answers = """
+    2: rename /a/c /c
+    Cy
+    1: append /u N
+
+    2: rmdir /a/c
+    2:
+    4: create /a
+    01: append /u N
+    2: rename /a/c /b/c
+    2:
+
+    """
+
+  marks = """
+    2 of 3
+      1 right
+      2 right
+      3 no answer
+      line 1 replaced by line 9
+      line 2 ignored
+      line 3 replaced by line 8
+      line 5 replaced by line 9
+      line 7 ignored
+    """
+
+  with_tool(() => expect_marks(answers, marks))
+}
+
 test "marking needs a file" with scenarios {
   with_week3(() => { expect run_command("mark week3.txt").exit_code == 2 })
 }

@@ -128,3 +128,19 @@ pub const key = """
   4: 00 e0; 24 01 01 00 00; 28 01 01 00 00; 44 63 01; 46 62 02
 
   """
+
+// README.md's set, which leaves out the third of those puzzles.
+pub const short_set = """
+  # Week 3: names and inodes
+  explain --seed 3 --calls 1
+  explain mkdir /a; mkdir /b; mkdir /a/c => rename /a/c /b/c
+  predict => create /a; create /b; unlink /a; create /c
+
+  """
+
+pub const short_key = """
+  1: append /u N
+  2: rename /a/c /b/c
+  3: 00 e0; 24 01 01 00 00; 28 01 01 00 00; 44 63 01; 46 62 02
+
+  """
