@@ -16,6 +16,53 @@ test "the last line for a puzzle counts, even if it's blank" {
   expect report_on("1: create /a\n1: ") == "0 of 2\n  1 no answer\n  2 no answer"
 }
 
+// `puzzle` is the one that a line answers, and `is_silent` is whether it says nothing at all.
+table Written | text: Str                       | puzzle: Int? | is_silent: Bool {
+  empty       | ""                              | none         | true
+  comment     | " # 1: mkdir /a"                | none         | true
+  unfilled_1  | "1:"                            | none         | true
+  unfilled_2  | "02: \t\u{200b}"                | none         | true
+  name        | "Ann"                           | none         | false
+  no_puzzle   | "3:"                            | none         | false
+  right_1     | "1: create /a"                  | 1            | false
+  longer_1    | " 01:create /b; rename /b /a"   | 1            | false
+  wrong_1     | "1: ;"                          | 1            | false
+  right_2     | "2: 00 c0; 24 01 01; 44 'a' 01" | 2            | false
+  stray_2     | "2:30pm lab section"            | 2            | false
+}
+
+fn report_on_lines(lines: [Written]) -> Text { report_on(lines.map(line => line.text).join("\n")) }
+
+test "each line that says anything is either marked or named" (lines: List<Written>) {
+  whole = report_on_lines(lines)
+  named = whole.lines().filter_map(line => (try line.strip_prefix("  line ")).cut(' ').0.to_int())
+  for at, line in lines {
+    if line.is_silent or named.has(at + 1) { continue }
+
+    // It's marked if it gets the mark that it would get alone.
+    mark =
+      report_on(line.text).lines().first_where(each => each.starts_with("  {line.puzzle else 0} "))
+    expect mark is some(alone) and not alone.ends_with("no answer") and whole.lines().has(alone)
+  }
+}
+
+test "the last answers count, and the rest get their remarks in order" (lines: List<Written>) {
+  var counted = List<Written>(), remarks = ""
+  for at, line in lines {
+    if line.is_silent { continue }
+    last = lines.find_last_where(other => other.puzzle == line.puzzle) else panic("it's there")
+    if line.puzzle is none {
+      remarks.add("\n  line {at + 1} ignored")
+    } else if last > at {
+      remarks.add("\n  line {at + 1} replaced by line {last + 1}")
+    } else {
+      counted.push(line)
+    }
+  }
+
+  expect report_on_lines(lines) == report_on_lines(counted) + remarks
+}
+
 test "only the first colon ends the number" {
   expect report_on("02:00: c0; 24: 01 01; 44: 'a' 01") == "1 of 2\n  1 no answer\n  2 right"
 }
