@@ -30,6 +30,8 @@
 13. An accepted `mkdir -p` leaves the same bytes as making each missing directory myself, outermost
     first.
 14. The same set and students' files get the same marks on every machine.
+15. Each line of my file that isn't blank, a comment or a blank answer is either marked, or named in
+    the report.
 
 ## Other rules
 - Every puzzle allows the same eight calls: create, mkdir, append, truncate, link, unlink, rmdir and
@@ -67,7 +69,7 @@
   of a line, after any indentation.
 - An answer's number is digits, with the colon straight after them. `01:` is puzzle 1, and `1 :` and
   `+1:` are ignored.
-- A blank answer replaces an earlier one, as any other does. An answer of just `;` isn't blank, and
-  is wrong.
+- An answer of just `;` isn't blank, and is wrong. `4:` in a set of three isn't a blank answer
+  either, since it's to no puzzle, and gets `line L ignored`.
 - Bytes that aren't UTF-8 only spoil their own line. Control characters in a refusal or in a file's
   name are printed as U+FFFD.

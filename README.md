@@ -68,11 +68,13 @@ it can run `key`. For marked work, hand out only what `print` writes.
     tmp/main key week3.txt                  # a right answer to each
     tmp/main mark week3.txt ann.txt bo.txt  # mark the students' files
 
-A student puts each answer on one line, in any order, and the last line for a puzzle counts. The key
-has the same form. In both kinds of file, blank lines and those that begin with `#` are skipped.
+A student puts each answer on one line, in any order. The last answer to a puzzle counts, and the
+report names each one that it replaced. A blank answer, such as `2:`, replaces nothing. The key has
+the same form. In both kinds of file, blank lines and those that begin with `#` are skipped.
 If ann.txt has
 
     Ann, week 3
+    2: rmdir /a/c
     1: create /z; unlink /z; append /u N
     2: rename /a/c /b/c
     3: 00 e0; 24 01 01; 28 01 01; 44 'a' 01 'b' 02
@@ -88,6 +90,7 @@ and bo.txt only has `1: hint`, then their marks are
         After . and .., a new name takes the lowest free slot, even in a rename.
         Call 4, `create /c`, last changes it.
       line 1 ignored
+      line 2 replaced by line 4
     bo.txt: 0 of 3
       1 refused: there's no call named `hint`.
       2 no answer
@@ -169,7 +172,7 @@ Only tested:
 - That an answer gets the same replies and exit code with or without its last line feed.
 - That each line of a set gives the puzzle that its author wrote, with or without `mkdir -p`.
 - Finding each puzzle's answer in a student's file, the handout, and the words and totals that
-  `mark` prints.
+  `mark` prints. That includes naming each line that's ignored or replaced.
 - That `mark` says what a fresh prompt would, and that the key, once printed, gets full marks.
 - That nothing in a student's file stops the marking, or changes another's marks. The memory that
   marking takes was measured by hand, at up to 33 times the file's size, or about 130 MB.

@@ -11,9 +11,10 @@ fn report_on(contents: [u8]) -> Text {
   )
 }
 
-test "the last line for a puzzle counts, even if it's blank" {
-  expect report_on("1: mkdir /a\n1: create /a") == "1 of 2\n  1 right\n  2 no answer"
-  expect report_on("1: create /a\n1: ") == "0 of 2\n  1 no answer\n  2 no answer"
+test "the last line for a puzzle counts, unless it's blank" {
+  marks = "1 of 2\n  1 right\n  2 no answer"
+  expect report_on("1: mkdir /a\n1: create /a") == "{marks}\n  line 1 replaced by line 2"
+  expect report_on("1: create /a\n1: ") == marks
 }
 
 // `puzzle` is the one that a line answers, and `is_silent` is whether it says nothing at all.

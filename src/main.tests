@@ -351,6 +351,7 @@ test "files are marked in the order given" with scenarios {
         After . and .., a new name takes the lowest free slot, even in a rename.
         Call 2, `unlink /f`, last changes it.
       4 right
+      line 3 replaced by line 7
     c.txt: 0 of 4
       1 wrong
         The first mismatch is at 00, in block 0: the bit for inode 3.
