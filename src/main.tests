@@ -2,6 +2,7 @@
 import server/scenarios { CommandResult, run_command, write_file }
 import ./calls
 import ./samples { sample_in }
+import ./saving { Encoding }
 import ./view { Column }
 import ./week3
 
@@ -477,6 +478,43 @@ test "replaced and ignored lines are named in order" with scenarios {
     """
 
   with_tool(() => expect_marks(answers, marks))
+}
+
+test "the key gets full marks in UTF-16" with scenarios {
+  encoding = each(Encoding.utf16_little_endian, Encoding.utf16_big_endian)
+  with_tool(() => expect_marks(encoding.save(week3.short_key.replace("\n", "\r\n")), full_marks))
+}
+
+test "a bare carriage return ends a line of a student's file" with scenarios {
+  with_tool(() => {
+    expect_marks("# Ann\r{week3.short_key.replace("\n", "\r")}", full_marks)
+    expect_marks(
+      "# Bo\r\r\nWeek 3\n1: append /u N\r2: rename /a/c /b/c\r\nBo\r",
+      "2 of 3\n  1 right\n  2 right\n  3 no answer\n  line 3 ignored\n  line 6 ignored",
+    )
+  })
+}
+
+test "a no-break space is a space in a student's file" with scenarios {
+  with_tool(() => {
+    expect_marks(week3.short_key.replace(": ", ":\u{a0}"), full_marks)
+    expect_marks(" # Bo\n {week3.short_key}1: \n \n".replace(" ", "\u{a0}"), full_marks)
+  })
+}
+
+test "a set may have bare carriage returns and no-break spaces" with scenarios {
+  set = week3.short_set.replace("\n", "\r").replace("explain ", "explain\u{a0}")
+  with_tool(() => {
+    write_file("week3.txt", set)
+    expect run_command("key week3.txt") == CommandResult { stdout: week3.short_key }
+  })
+}
+
+test "a no-break space is a space at the prompt" with scenarios {
+  with_tool(() => {
+    expect replies_to("explain --seed 3 --calls 1", "append\u{a0}/u\u{a0}N\u{a0}\n")
+      == (0, "Right! That's just what happened.\n")
+  })
 }
 
 test "marking needs a file" with scenarios {
