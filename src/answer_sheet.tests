@@ -1,5 +1,6 @@
 import io
 import system { FakeDisk }
+import ./saving { Encoding }
 
 with Fs, Disk, FileInfo, FileControl = FakeDisk.new()
 
@@ -62,6 +63,17 @@ test "the last answers count, and the rest get their remarks in order" (lines: L
   }
 
   expect report_on_lines(lines) == report_on_lines(counted) + remarks
+}
+
+test "the same text gets the same marks however it's saved" (
+  lines: List<Written>,
+  encoding: Encoding,
+) {
+  for ending in ["\n", "\r\n", "\r"] {
+    text = lines.map(line => line.text).join(ending)
+    expect report_on(encoding.save(text)) == report_on_lines(lines)
+    expect report_on(encoding.save(text.replace(" ", "\u{a0}"))) == report_on_lines(lines)
+  }
 }
 
 test "only the first colon ends the number" {

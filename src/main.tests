@@ -190,6 +190,16 @@ test "an answer fares the same with or without its last line feed" (pieces: List
   })
 }
 
+test "an answer fares the same with no-break spaces" (pieces: List<Typed>) with scenarios {
+  answer = pieces.map(piece => piece.text).join("")
+  with_tool(() => {
+    for game in ["explain", "predict"] {
+      arguments = "{game} --seed 3 --calls 1"
+      expect replies_to(arguments, answer.replace(" ", "\u{a0}")) == replies_to(arguments, answer)
+    }
+  })
+}
+
 fn without_blanks(text: Str) -> List<Str> { text.lines().filter(line => not line.is_empty()) }
 
 fn with_week3(scene: fn()) {

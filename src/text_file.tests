@@ -1,4 +1,5 @@
 import system { FakeDisk }
+import ./saving { Encoding }
 
 with Fs, Disk, FileInfo, FileControl = FakeDisk.new()
 
@@ -20,6 +21,53 @@ test "lines end as they do at the prompt" {
   expect lines_in("\u{feff}\u{feff}a\n\u{feff}b{ending}") == ["1 \u{feff}a", "2 \u{feff}b"]
 }
 
+table Piece       | text: Str {
+  letter          | "x"
+  hash            | "#"
+  space           | " "
+  no_break_space  | "\u{a0}"
+  line_feed       | "\n"
+  carriage_return | "\r"
+  null            | "\u{0}"
+  accented        | "\u{e0}"  // In UTF-8, this ends with the same byte as a no-break space.
+  like_endings    | "\u{a0d}\u{d00}\u{100}\u{a00}\u{10a}"  // In UTF-16, these have the bytes of endings.
+  surrogate_pair  | "\u{1f40a}"
+}
+
+test "a text has the same lines however it's saved" (pieces: List<Piece>, encoding: Encoding) {
+  text = pieces.map(piece => piece.text).join("")
+  plain = text.replace("\r\n", "\n").replace("\r", "\n").replace("\u{a0}", " ")
+  var expected = List<Text>()
+  for at, line in plain.split('\n').list() {
+    if line.trim_start().get(0) is some(first) and first != '#' {
+      expected.push("{at + 1} {line.trim_start()}")
+    }
+  }
+
+  expect lines_in(encoding.save(text)) == expected
+}
+
+test "a character or an ending is read whole, wherever a read ends" {
+  (encoding, padding) = (each(Encoding.all), " ".repeat(each(2040..2050) + each(0, 2046)))
+  expect lines_in(encoding.save("{padding}\u{1f40a}\r\nb")) == ["1 \u{1f40a}", "2 b"]
+}
+
+test "half of a surrogate pair only spoils its own line" {
+  (encoding, ending) =
+    (each(Encoding.utf16_little_endian, :utf16_big_endian), each("\n", "\r", "\r\n"))
+  var contents = encoding.save("a\u{1f40a}{ending}b")
+  half = each(4, 6)
+  contents.remove_range(half, half + 2)
+  expect lines_in(contents) == ["1 a\u{fffd}", "2 b"]
+}
+
+test "UTF-16 that's cut off in a character only spoils its last line" {
+  encoding = each(Encoding.utf16_little_endian, :utf16_big_endian)
+  (start, contents) = (each("", "b"), encoding.save("a{each("\n", "\r", "\r\n")}"))
+  last = encoding.save("{start}c")
+  expect lines_in(contents + last[2..last.size - 1]) == ["1 a", "2 {start}\u{fffd}"]
+}
+
 test "bytes that aren't UTF-8 only spoil their own line" {
   expect lines_in(['#', 0xe9, '\n', 'a', 0xe9, '\n', 'b']) == ["2 a\u{fffd}", "3 b"]
 }
@@ -29,4 +77,19 @@ test "a file may have just as many bytes as are allowed" {
   Fs.files["lines.txt"] = contents.bytes
   each_line("lines.txt", 4, (_, _) => {})
   expect each_line("lines.txt", each(0..4), (_, _) => {}) fails io.Error { reason: :too_large, .. }
+}
+
+test "the limit counts the file's own bytes" (
+  pieces: List<Piece>,
+  encoding: Encoding,
+  has_odd_byte: Bool,
+) {
+  var contents = encoding.save("x{pieces.map(piece => piece.text).join("")}")
+  if has_odd_byte { contents.push('x') }
+  Fs.files["lines.txt"] = contents
+  each_line("lines.txt", contents.size, (_, _) => {})
+  expect each_line("lines.txt", contents.size - 1, (_, _) => {}) fails io.Error {
+    reason: :too_large,
+    ..,
+  }
 }
