@@ -32,6 +32,8 @@
 14. The same set and students' files get the same marks on every machine.
 15. Each line of my file that isn't blank, a comment or a blank answer is either marked, or named in
     the report.
+16. The same text gets the same marks in UTF-8 or UTF-16, with any of the three line endings, if the
+    file is within the limit.
 
 ## Other rules
 - Every puzzle allows the same eight calls: create, mkdir, append, truncate, link, unlink, rmdir and
@@ -51,8 +53,8 @@
   two free blocks. Without those, or if /a is taken, it's refused like any other line.
 - A path's leading slash is optional, and `.` and `..` can't be used in one. C's punctuation, as in
   `link("/a", "/b")`, is ignored.
-- One carriage return is dropped before a line feed, or at the very end of the input. Any other is
-  part of its line, and doesn't end it.
+- At the prompt, one carriage return is dropped before a line feed, or at the very end of the input.
+  Any other is part of its line, and doesn't end it. Input there is always read as UTF-8.
 - A blank line gets no reply, only another prompt. Unless input is from a terminal, a prompt is an
   empty line.
 - A line is judged by where it ends, and the puzzle ends as soon as a line leaves the right bytes.
@@ -71,5 +73,5 @@
   `+1:` are ignored.
 - An answer of just `;` isn't blank, and is wrong. `4:` in a set of three isn't a blank answer
   either, since it's to no puzzle, and gets `line L ignored`.
-- Bytes that aren't UTF-8 only spoil their own line. Control characters in a refusal or in a file's
-  name are printed as U+FFFD.
+- A broken character only spoils its own line, in UTF-8 or UTF-16. An odd byte at the end of a UTF-16
+  file is one. Control characters in a refusal or in a file's name are printed as U+FFFD.

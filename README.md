@@ -96,6 +96,10 @@ and bo.txt only has `1: hint`, then their marks are
       2 no answer
       3 no answer
 
+A set or a student's file is read as UTF-16 if it begins with that byte-order mark, in either order,
+and otherwise as UTF-8. Its lines may end in LF, CR LF or a bare CR. A no-break space is read as a
+space, there and at the prompt.
+
 `mark` exits with 0 whatever the marks. If a file can't be read, it says so, marks the rest and
 exits with 2. On every machine, that includes a student's file of more than 4,000,000 bytes. None of
 these commands writes a file.
@@ -173,6 +177,7 @@ Only tested:
 - That each line of a set gives the puzzle that its author wrote, with or without `mkdir -p`.
 - Finding each puzzle's answer in a student's file, the handout, and the words and totals that
   `mark` prints. That includes naming each line that's ignored or replaced.
+- That a text gets the same marks in UTF-8 or UTF-16, with any line ending and either kind of space.
 - That `mark` says what a fresh prompt would, and that the key, once printed, gets full marks.
 - That nothing in a student's file stops the marking, or changes another's marks. The memory that
   marking takes was measured by hand, at up to 33 times the file's size, or about 130 MB.

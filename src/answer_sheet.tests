@@ -87,12 +87,14 @@ test "a line is ignored unless it begins with a puzzle's number and a colon" {
 }
 
 test "an answer can't add lines of its own to the marks" {
-  expect report_on("1: \rb.txt:\u{1b}[A")
+  expect report_on("1: \u{b}b.txt:\u{1b}[A")
     == "0 of 2\n  1 refused: there's no call named `\u{fffd}b.txt:\u{fffd}[A`.\n  2 no answer"
+  expect report_on("1: \rb.txt:\u{1b}[A")
+    == "0 of 2\n  1 no answer\n  2 no answer\n  line 2 ignored"
 }
 
-test "a second carriage return spoils an answer, as at the prompt" {
-  expect report_on("1: create /a\r\r\n").starts_with("0 of 2\n  1 refused: `/a\u{fffd}` isn't")
+test "a second carriage return ends a blank line" {
+  expect report_on("1: create /a\r\r\nAnn") == "1 of 2\n  1 right\n  2 no answer\n  line 3 ignored"
 }
 
 test "a file may have 4,000,000 bytes, and no more" {

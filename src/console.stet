@@ -7,6 +7,7 @@ import io
 
 const buffer_size = 1024
 const byte_order_mark = "\u{feff}"
+const no_break_space = "\u{a0}"
 
 // Every puzzle is longer than this, and is written before the first read. So a shorter read isn't
 // from the output, which saves a lookup that would add about a fifth to a whole session.
@@ -14,7 +15,7 @@ const suspect_size = 512
 
 // Passes each line of standard input to `handle`, without its ending, while that returns true.
 // A line ends in LF or CR LF, and the last one doesn't need its LF.
-pub fn read_lines(handle: fn([u8]) -> Bool) {
+pub fn read_lines(handle: fn(Str) -> Bool) {
   // A file is only read up to the size that it has now, in case the replies are being added to it.
   // There's no such size for one that's partly read or open for writing, so that can't take them.
   file_size = if Stdin.stat_file() is :ok(stat) { Int(stat.size) } else { none }
@@ -52,10 +53,13 @@ fn is_output_file() -> Bool {
   }
 }
 
-// Leaves out what an editor adds: a last carriage return, and the first line's byte-order mark.
-pub fn as_typed(line: [u8], is_first: Bool) -> [u8] {
-  text = line.strip_suffix("\r") else line
-  if is_first { text.strip_prefix(byte_order_mark) else text } else { text }
+// Undoes what an editor does. It leaves out a last carriage return and the first line's byte-order
+// mark, and makes no-break spaces plain.
+pub fn as_typed(line: [u8], is_first: Bool) -> Text {
+  bytes = line.strip_suffix("\r") else line
+  text =
+    (if is_first { bytes.strip_prefix(byte_order_mark) else bytes } else { bytes }).utf8_lossy()
+  if text.contains(no_break_space) { text.replace(no_break_space, " ") } else { text }
 }
 
 // Returns none at the end of the input.

@@ -18,7 +18,7 @@ fn lines_read(input: Str, read_size: Size) -> List<Text> {
 
   with Stdin = edit keyboard {
     read_lines(line => {
-      lines.push(line.utf8_lossy())
+      lines.push(line)
       true
     })
   }

@@ -144,7 +144,7 @@ fn play<G: Game>(take game: G) -> Bool {
   prompt = if Terminal.is_terminal(:input) { "\n> " } else { "\n" }
   Stdout.write(prompt)
   console.read_lines(line => {
-    reply = conversation.respond(line.utf8_lossy())
+    reply = conversation.respond(line)
     if not reply.is_empty() { Console.print(reply) }
     if not conversation.is_over { Stdout.write(prompt) }
     not conversation.is_over

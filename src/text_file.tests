@@ -14,10 +14,10 @@ test "blank lines and comments are skipped, but counted" {
   expect lines_in("# a\n\n \t\n\t b # c \n  # d\ne") == ["4 b # c ", "6 e"]
 }
 
-test "lines end as they do at the prompt" {
+test "lines end as they do at the prompt, or with a bare carriage return" {
   ending = each("", "\n")
   expect lines_in("\u{feff}# a\r\nb\r\nc\r{ending}") == ["2 b", "3 c"]
-  expect lines_in("a\rb\r\r{ending}") == ["1 a\rb\r"]
+  expect lines_in("a\rb\r\r{ending}") == ["1 a", "2 b"]
   expect lines_in("\u{feff}\u{feff}a\n\u{feff}b{ending}") == ["1 \u{feff}a", "2 \u{feff}b"]
 }
 

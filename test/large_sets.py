@@ -39,6 +39,9 @@ for contents, total in [
     (b"1:" + b"mkdir -p q;rmdir q;" * MANY + b"create /a", 1),
     (b"1: rmdir /a\n" * MANY + b"1: create /a", 1),
     (b"x\n" * MANY, 0),
+    (b"1: rmdir /a\r" * MANY + b"1: create /a", 1),
+    (("1: ;\r\n" * MANY + "1:\xa0create /a").encode("utf-16"), 1),
+    (b"\xfe\xff" + b"\xd8" * MANY + b"\0", 0),
     (b"1:" + b"\xff\0" * MANY, 0),
 ]:
     Path("odd").write_bytes(contents)
@@ -56,6 +59,13 @@ for start, filler, end in [
     for name, size in [("full", LIMIT), ("over", LIMIT + 1)]:
         Path(name).write_bytes(start.ljust(size - len(end), filler) + end)
     marks = "over: can't be read\n" + GOOD.replace("good", "full")
+    assert run("mark", "set", "over", "full") == (2, marks)
+
+# In UTF-16 it's still on the file's own bytes, though this text would take more as UTF-8.
+for encoding in ["utf-16-le", "utf-16-be"]:
+    full = "\ufeff1: create /a\n#".ljust(LIMIT // 2, "\u20ac").encode(encoding)
+    Path("full").write_bytes(full)
+    Path("over").write_bytes(full + b"#")
     assert run("mark", "set", "over", "full") == (2, marks)
 
 # Neither a folder nor a line that no memory could hold stops the rest from being marked.
