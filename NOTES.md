@@ -23,7 +23,7 @@
    there.
 10. In a file of up to 4,000,000 bytes, `mark` counts my answer right exactly when that line of
     calls or writes would solve the puzzle in `play`, and the key always gets full marks. A larger
-    file gets `can't be read`.
+    file gets `can't be read`, and so at once does one that isn't an ordinary file.
 11. Nothing in one student's file can stop the marking, or change another's marks.
 12. In my own `explain` puzzle, the stated number is the true minimum, and following the hints
     solves it.

@@ -101,8 +101,9 @@ and otherwise as UTF-8. Its lines may end in LF, CR LF or a bare CR. A no-break 
 space, there and at the prompt.
 
 `mark` exits with 0 whatever the marks. If a file can't be read, it says so, marks the rest and
-exits with 2. On every machine, that includes a student's file of more than 4,000,000 bytes. None of
-these commands writes a file.
+exits with 2. On every machine, that includes a student's file of more than 4,000,000 bytes, counted
+as it's saved. It also includes anything but an ordinary file, such as a named pipe or `<(...)`,
+though a set may be a pipe. None of these commands writes a file.
 
 ## How hints are found
 src/search.stet is an iterative deepening A* search. It works on src/position.stet, which describes
@@ -181,7 +182,8 @@ Only tested:
 - That `mark` says what a fresh prompt would, and that the key, once printed, gets full marks.
 - That nothing in a student's file stops the marking, or changes another's marks. The memory that
   marking takes was measured by hand, at up to 33 times the file's size, or about 130 MB.
-- That a student's file of 4,000,000 bytes is marked, and a larger one isn't.
+- That a student's file of 4,000,000 bytes is marked, and a larger one isn't. Nor is a pipe, a
+  device, a socket or a folder.
 
 The true minimum is tested too, at every length up to 8, in src/minimum.tests. That shares nothing
 with the proof, so it still guards a change to the search while the proof is being mended. For a

@@ -1,4 +1,5 @@
 // One student's file, whose lines are `K: ANSWER`.
+import io
 import ./mark
 import ./problem { Problem }
 import ./text_file
@@ -15,7 +16,7 @@ const max_bytes = 4_000_000
 // Marks a file, and returns the lines that go after its name.
 pub fn report(problems: [Problem], path: Path) -> Text {
   var sheet = Sheet { answers: List.filled(problems.size, none) }
-  text_file.each_line(path, max_bytes, (number, line) => sheet.add(number, line))
+  text_file.each_line(open_ordinary(path), max_bytes, (number, line) => sheet.add(number, line))
 
   marks =
     List.filled_by(problems.size, at => mark.judge(problems[at], sheet.answers[at]?.text else ""))
@@ -26,6 +27,14 @@ pub fn report(problems: [Problem], path: Path) -> Text {
   }
 
   lines
+}
+
+// Reading a pipe or a device could wait for ever, but opening one doesn't. This asks the open file
+// and not its name, which could be replaced in between.
+fn open_ordinary(path: Path) -> io.Reader {
+  file = io.open(path)
+  if file.stat().kind != :file { fail file.error(:not_file) }
+  file.into_reader()
 }
 
 fn Sheet.add(edit self, line_number: Int, line: Str) {

@@ -1,5 +1,6 @@
 // An instructor's file of puzzles, which are numbered from 1.
 import error
+import io
 import ./calls { Rejected }
 import ./explain_game { ExplainGame }
 import ./predict_game { PredictGame }
@@ -11,7 +12,7 @@ pub data BadLine { number: Int, rejected: Rejected }
 // Checks the whole set, and fails with the first `BadLine` if there is one.
 pub fn read(path: Path) -> List<Problem> {
   var problems = List<Problem>()
-  text_file.each_line(path, (number, line) => {
+  text_file.each_line(io.reader(path), (number, line) => {
     problems.push(Problem.parse(line) catch rejected { fail BadLine { number, rejected } })
   })
 

@@ -10,8 +10,12 @@ const broken_character: u16 = 0xfffd
 // Passes `handle` each line that isn't blank or a comment, without its indentation or its ending.
 // Lines are numbered from 1, counting those that are skipped. It fails as soon as the file turns
 // out to have more than `max_bytes`.
-pub fn each_line<E>(path: Path, max_bytes: Size = system.no_limit, handle: fn(Int, Str) fails E) {
-  var reader = io.reader(path), number = 0
+pub fn each_line<E>(
+  take reader: io.Reader,
+  max_bytes: Size = system.no_limit,
+  handle: fn(Int, Str) fails E,
+) {
+  var number = 0
   utf16 = utf16_order(edit reader)
   while read_to_line_feed(edit reader, utf16, max_bytes) is some(bytes) {
     // Unlike at the prompt, a carriage return ends a line by itself.

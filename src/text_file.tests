@@ -6,7 +6,7 @@ with Fs, Disk, FileInfo, FileControl = FakeDisk.new()
 fn lines_in(contents: [u8]) -> List<Text> {
   Fs.files["lines.txt"] = contents
   var lines = List<Text>()
-  each_line("lines.txt", (number, line) => lines.push("{number} {line}"))
+  each_line(io.reader("lines.txt"), (number, line) => lines.push("{number} {line}"))
   lines
 }
 
@@ -75,8 +75,11 @@ test "bytes that aren't UTF-8 only spoil their own line" {
 test "a file may have just as many bytes as are allowed" {
   contents = each("abcd", "abc\n", "a\nb\n", "a\n#b", "\n\n\n\n")
   Fs.files["lines.txt"] = contents.bytes
-  each_line("lines.txt", 4, (_, _) => {})
-  expect each_line("lines.txt", each(0..4), (_, _) => {}) fails io.Error { reason: :too_large, .. }
+  each_line(io.reader("lines.txt"), 4, (_, _) => {})
+  expect each_line(io.reader("lines.txt"), each(0..4), (_, _) => {}) fails io.Error {
+    reason: :too_large,
+    ..,
+  }
 }
 
 test "the limit counts the file's own bytes" (
@@ -87,8 +90,8 @@ test "the limit counts the file's own bytes" (
   var contents = encoding.save("x{pieces.map(piece => piece.text).join("")}")
   if has_odd_byte { contents.push('x') }
   Fs.files["lines.txt"] = contents
-  each_line("lines.txt", contents.size, (_, _) => {})
-  expect each_line("lines.txt", contents.size - 1, (_, _) => {}) fails io.Error {
+  each_line(io.reader("lines.txt"), contents.size, (_, _) => {})
+  expect each_line(io.reader("lines.txt"), contents.size - 1, (_, _) => {}) fails io.Error {
     reason: :too_large,
     ..,
   }
