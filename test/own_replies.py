@@ -50,3 +50,20 @@ ours.sendall(TYPED + b"append /u N\n")
 assert run("explain", theirs, theirs).returncode == 0
 with open(os.devnull, "r+b") as device:
     assert run("explain", device, device).returncode == 1
+
+# This puzzle's drawing is too large for the output's buffer, so part of it is written at once.
+SETUP = (
+    "mkdir -p /a/b/c/d/e; create /x; create /y; append /x A; append /x B; append /y C; append /y D; "
+    "link /x /m; link /x /n; link /x /o; link /x /a/m; link /x /a/n; link /x /a/o; link /x /a/p; "
+    "link /x /a/q"
+)
+
+
+def shell(line):
+    return subprocess.run(line, shell=True, capture_output=True, timeout=20)
+
+
+Path("set").write_text(f"explain {SETUP} => truncate /x\n")
+Path("ans").write_text("truncate /x")
+assert shell('"$PROGRAM" play set 1 < ans >> ans').returncode == 0
+assert Path("ans").read_text().endswith("\n\nRight! That's just what happened.\n")
