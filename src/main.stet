@@ -50,6 +50,9 @@ fn main() -> u8 {
     after Console.print(_) returned _ { console.flush returned _ }
   }
 
+  // The input is measured before anything is printed, since the output may be going to its file.
+  claim before Stdin.stat_file() { Console.print never called and Stdout.write never called }
+
   {
     code = run()
     console.flush()
