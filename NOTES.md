@@ -34,6 +34,7 @@
     the report.
 16. The same text gets the same marks in UTF-8 or UTF-16, with any of the three line endings, if the
     file is within the limit.
+17. The program never takes its own output for my answer.
 
 ## Other rules
 - Every puzzle allows the same eight calls: create, mkdir, append, truncate, link, unlink, rmdir and
@@ -62,8 +63,9 @@
   stopping. A wrong prediction is explained only on `check` and on stopping.
 - `undo` takes back one call or one write, even if its line had several.
 - `answer` ends the puzzle as unsolved.
-- Replies may be added to the file that the answer is read from. But if that file is partly read
-  already, or is open for writing too, the program stops with 2 rather than read its own replies.
+- Replies or marks may go to a file that an answer is read from, and are those that another file
+  would get. But if standard input is that file and is partly read already, is open for writing too,
+  or is a pipe, the program stops with 2 rather than read its own replies.
 - A set's seed line has both options, spelled in full, with `--seed` first. Its seed is any that the
   command line takes. Spaces around `=>` are optional.
 - A bad line is reported as `line L: ` and the reason, with no program name before it.

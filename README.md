@@ -175,6 +175,9 @@ Only tested:
 - That an explanation rightly says what a byte should be, and which call last changed what's wrong.
 - That each game prints its sample, and takes it when you type it back.
 - That an answer gets the same replies and exit code with or without its last line feed.
+- That the program's own replies and marks are never read as an answer. It's proved that it asks for
+  the size of standard input before it prints any, but not what it does with that. It can't tell if
+  another program, such as `cat`, passes them back.
 - That each line of a set gives the puzzle that its author wrote, with or without `mkdir -p`.
 - Finding each puzzle's answer in a student's file, the handout, and the words and totals that
   `mark` prints. That includes naming each line that's ignored or replaced.

@@ -4,35 +4,42 @@
 // takes about a tenth of a whole session.
 import error
 import io
+import system { Stat }
 
 const buffer_size = 1024
 const byte_order_mark = "\u{feff}"
 const no_break_space = "\u{a0}"
 
-// Every puzzle is longer than this, and is written before the first read. So a shorter read isn't
-// from the output, which saves a lookup that would add about a fifth to a whole session.
-const suspect_size = 512
+// Standard input. The replies may be going to the same file, and mustn't be read as lines.
+pub type Input {
+  read_ahead: List<u8> = [],
+  unread: Int,    // the most that's left to read
+  is_safe: Bool,  // whether that's known to have no replies in it
+}
 
-// Passes each line of standard input to `handle`, without its ending, while that returns true.
-// A line ends in LF or CR LF, and the last one doesn't need its LF.
-pub fn read_lines(handle: fn(Str) -> Bool) {
-  // A file is only read up to the size that it has now, in case the replies are being added to it.
-  // There's no such size for one that's partly read or open for writing, so that can't take them.
-  file_size = if Stdin.stat_file() is :ok(stat) { Int(stat.size) } else { none }
-  var unread = file_size else Int.max_value(), is_safe = file_size is not none
+// This has to be called before anything is printed.
+pub fn Input.open() -> Input {
+  // A pipe has no size, and nor has a file that's partly read or open for writing.
+  :ok(stat) = Stdin.stat_file() else return Input { unread: Int.max_value(), is_safe: false }
+
+  // Replies might be added after the file's present end, or written over what's there. A short
+  // file is quicker to read now than to look up.
+  var input = Input { unread: stat.size, is_safe: true }
+  if stat.size <= buffer_size or Output.find().is_at("/dev/stdin") {
+    var buffer = [u8(0); buffer_size]
+    while input.read(edit buffer) is some(size) { input.read_ahead.extend(buffer[..size]) }
+  }
+
+  input
+}
+
+// Passes each line to `handle`, without its ending, while that returns true. A line ends in LF or
+// CR LF, and the last one doesn't need its LF.
+pub fn Input.read_lines(take self, handle: fn(Str) -> Bool) {
   var buffer = [u8(0); buffer_size], line = List<u8>(), is_first = true
-  while unread > 0 {
-    size = read_into(edit buffer[..min(unread, buffer_size)]) else break
-    unread -= size
-    if size >= suspect_size and not is_safe {
-      if is_output_file() {
-        fail error.other("standard input and output are the same file")
-      }
-
-      is_safe = true
-    }
-
-    var rest = buffer[..size]
+  read_ahead = replace(edit @read_ahead, [])
+  var rest = read_ahead[..]
+  loop {
     while rest.find('\n') is some(end) {
       line.extend(rest[..end])
       if not handle(as_typed(line, is_first)) { return }
@@ -41,16 +48,50 @@ pub fn read_lines(handle: fn(Str) -> Bool) {
     }
 
     line.extend(rest)
+    size = @read(edit buffer) else break
+    rest = buffer[..size]
   }
 
   if not line.is_empty() { _ = handle(as_typed(line, is_first)) }
 }
 
-// Input that can't be looked up by name may still be fine to read.
-fn is_output_file() -> Bool {
-  (io.stat("/dev/stdin")?.kind == :file and io.is_same_file("/dev/stdin", "/dev/stdout")) catch _ {
-    false
+// Returns none at the end of the input. It fails if what it read may be replies.
+fn Input.read(edit self, edit buffer: [u8; buffer_size]) -> Int? {
+  if @unread == 0 { return none }
+  size = try read_into(edit buffer[..min(@unread, buffer_size)])
+  @unread -= size
+  if not @is_safe and could_be_replies(buffer[..size]) {
+    if Output.find().is_at("/dev/stdin") {
+      fail error.other("standard input and output are the same file")
+    }
+
+    @is_safe = true
   }
+
+  size
+}
+
+// What's written before a read ends with a prompt, which is an empty line. So a read that has any
+// of it is full, or has that line. Other reads skip a lookup that adds a fifth to a whole session.
+fn could_be_replies(bytes: [u8]) -> Bool {
+  bytes.size == buffer_size or bytes.starts_with("\n") or bytes.contains("\n\n")
+}
+
+// The file or pipe that standard output goes to. What's sent to anything else can't be read back.
+pub type Output { stat: Stat? }
+
+pub fn Output.find() -> Output {
+  stat = look_up("/dev/stdout")
+  Output { stat: if stat?.kind is some(:file | :pipe) { stat } else { none } }
+}
+
+pub fn Output.is_at(self, path: Path) -> Bool {
+  @stat is some(output) and look_up(path) is some(other) and output.is_same_file(other)
+}
+
+// A stream that can't be looked up by name may still be fine to use.
+fn look_up(path: Path) -> Stat? {
+  io.stat(path) catch _ { none }
 }
 
 // Undoes what an editor does. It leaves out a last carriage return and the first line's byte-order

@@ -1,6 +1,6 @@
-import system { FakeStdin, FakeStdout }
+import system { FakeDisk, FakeStdin, FakeStdout }
 
-with Stdout = FakeStdout.new()
+with Stdout = FakeStdout.new(), Fs, Disk, FileInfo, FileControl = FakeDisk.new()
 
 table Piece       | text: Str {
   letter          | "x"
@@ -17,7 +17,7 @@ fn lines_read(input: Str, read_size: Size) -> List<Text> {
   }
 
   with Stdin = edit keyboard {
-    read_lines(line => {
+    Input.open().read_lines(line => {
       lines.push(line)
       true
     })

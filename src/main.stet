@@ -15,7 +15,7 @@ import ./answer_sheet
 import ./console
 import ./explain_game { ExplainGame }
 import ./predict_game { PredictGame }
-import ./problem { Problem }
+import ./problem { GameKind, Problem }
 import ./problem_set { BadLine }
 import ./puzzle { CallCount, Puzzle }
 import ./rules
@@ -71,8 +71,8 @@ fn main() -> u8 {
 fn run() -> u8 {
   command = read_command() catch e { return cli.report(e) }
   is_solved = match command {
-    :explain(options) => play(ExplainGame.new(announce_puzzle(options)))
-    :predict(options) => play(PredictGame.new(announce_puzzle(options)))
+    :explain(options) => play_seed(:explain, options)
+    :predict(options) => play_seed(:predict, options)
     :play(set, number) => play_from(problem_set.read(set.path()), number)
     :print(set) => {
       problem_set.handout(problem_set.read(set.path()), lines => Console.print(lines))
@@ -121,10 +121,14 @@ fn usual_command(words: [Str]) -> Command? {
   }
 }
 
-fn announce_puzzle(options: Options) -> Puzzle {
+fn play_seed(kind: GameKind, options: Options) -> Bool {
   seed = options.seed else Random.below(random_seeds)
-  Console.print("Puzzle --seed {seed} --calls {options.calls}\n")
-  Puzzle.generate(seed, options.calls)
+  heading = "Puzzle --seed {seed} --calls {options.calls}\n"
+  chosen = Puzzle.generate(seed, options.calls)
+  match kind {
+    :explain => play(heading, ExplainGame.new(chosen))
+    :predict => play(heading, PredictGame.new(chosen))
+  }
 }
 
 fn play_from(problems: [Problem], number: Int) -> Bool {
@@ -132,21 +136,23 @@ fn play_from(problems: [Problem], number: Int) -> Bool {
     fail error.other("there's no puzzle {number} in a set of {problems.size}")
   }
 
-  Console.print(problem_set.heading(number, problems))
+  heading = problem_set.heading(number, problems)
   chosen = problems[number - 1]
   match chosen.kind {
-    :explain => play(ExplainGame.new(chosen.puzzle))
-    :predict => play(PredictGame.new(chosen.puzzle))
+    :explain => play(heading, ExplainGame.new(chosen.puzzle))
+    :predict => play(heading, PredictGame.new(chosen.puzzle))
   }
 }
 
 // Returns whether the student solved the puzzle.
-fn play<G: Game>(take game: G) -> Bool {
+fn play<G: Game>(heading: Str, take game: G) -> Bool {
+  input = console.Input.open()
+  Console.print(heading)
   game.ask(:prompt, lines => Console.print(lines))
   var conversation = session.start(game)
   prompt = if Terminal.is_terminal(:input) { "\n> " } else { "\n" }
   Stdout.write(prompt)
-  console.read_lines(line => {
+  input.read_lines(line => {
     reply = conversation.respond(line)
     if not reply.is_empty() { Console.print(reply) }
     if not conversation.is_over { Stdout.write(prompt) }
@@ -160,14 +166,25 @@ fn play<G: Game>(take game: G) -> Bool {
 // Returns the exit code.
 fn mark_files(problems: [Problem], files: [cli.File]) -> u8 {
   var code: u8 = 0
-  for file in files {
-    report = answer_sheet.report(problems, file.path()) catch _ {
-      code = 2
-      "can't be read"
-    }
 
-    Console.print("{printf.replace_control_chars(file.text())}: {report}")
+  // A file that the marks are going to is marked before any are printed.
+  output = console.Output.find()
+  early = files.map(file => {
+    if output.is_at(file.path()) { some(mark_file(problems, file, edit code)) } else { none }
+  })
+
+  for at, file in files {
+    Console.print(early[at] else mark_file(problems, file, edit code))
   }
 
   code
+}
+
+fn mark_file(problems: [Problem], file: cli.File, edit code: u8) -> Text {
+  report = answer_sheet.report(problems, file.path()) catch _ {
+    code = 2
+    "can't be read"
+  }
+
+  "{printf.replace_control_chars(file.text())}: {report}"
 }
