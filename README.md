@@ -61,7 +61,15 @@ puzzle is turned down if fewer calls would do, and you're shown a shortest answe
 checks the whole set first, and exits with 2 at the first bad line, or if it's empty or unreadable.
 
 **A set's file gives away the answers.** It has your hidden calls and the seeds, and anyone who has
-it can run `key`. For marked work, hand out only what `print` writes.
+it can run `key`. For marked work, hand out only what `print` writes. That can give them away too, so:
+- Use your own puzzles, or random seeds of 18 digits. A student can find a short seed in seconds, by
+  printing a set of seeds and looking for your drawing, and can then run `key`. The seeds here, and
+  those that the program picks, are all short. `shuf -n 1 -i 100000000000000000-999999999999999999`
+  gives a long one.
+- Don't use one puzzle in both games. `explain` shows its bytes and `predict` its calls, so each
+  answers the other, and the program doesn't warn you.
+
+These commands take a set:
 
     tmp/main play week3.txt 2               # try puzzle 2 at the usual prompt
     tmp/main print week3.txt > handout.txt  # every puzzle, with no seeds
@@ -104,6 +112,12 @@ space, there and at the prompt.
 exits with 2. On every machine, that includes a student's file of more than 4,000,000 bytes, counted
 as it's saved. It also includes anything but an ordinary file, such as a named pipe or `<(...)`,
 though a set may be a pipe. None of these commands writes a file.
+
+Students may choose what they hand in, so take care with a folder of their files:
+- Write `mark week3.txt ./*`, and not `*`. With `*`, a file named `--help` is taken as that option,
+  and nobody is marked.
+- A symbolic link is followed, and is judged by what it leads to. One to your key gets full marks,
+  so look for links first.
 
 ## How hints are found
 src/search.stet is an iterative deepening A* search. It works on src/position.stet, which describes
@@ -175,8 +189,8 @@ Only tested:
 - That an explanation rightly says what a byte should be, and which call last changed what's wrong.
 - That each game prints its sample, and takes it when you type it back.
 - That an answer gets the same replies and exit code with or without its last line feed.
-- That the program's own replies and marks are never read as an answer. It's proved that it asks for
-  the size of standard input before it prints any, but not what it does with that. It can't tell if
+- That the program's own replies and marks are never read as an answer. It's proved that it never takes
+  the size of standard input after printing, but not that it keeps to that size. It can't tell if
   another program, such as `cat`, passes them back.
 - That each line of a set gives the puzzle that its author wrote, with or without `mkdir -p`.
 - Finding each puzzle's answer in a student's file, the handout, and the words and totals that
