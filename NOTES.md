@@ -1,10 +1,7 @@
 # Notes
 
 ## Open questions about the spec
-- Is it right that `mkdir -p` counts as one call for each directory that it makes? The ticket doesn't
-  say. If it were a single call, it would beat the stated number of some seeds' puzzles (rule 2), and
-  those can't change (rule 7). So it's short for its plain `mkdir` calls, everywhere. That includes a
-  `predict` puzzle, which lists those calls, and not the `mkdir -p` that its author wrote.
+None.
 
 ## Rules that must always hold
 1. If my calls are legal and produce the bytes shown, I'm told that I'm right, whatever the hidden
@@ -46,6 +43,7 @@
 - A prediction is of the blocks' contents, byte for byte.
 - A legal answer that produces the shown bytes is right even if it's longer than the stated number.
   The student is told that there's a shorter one.
+- A hint may take two or three seconds on a volume that was built by hand, which is acceptable.
 - A hint may say to take a call back, but only when it would take more than 8 calls to finish from
   the student's position.
 - At the prompt, neither an answer nor a line has a limit on its length. `undo` replays the whole

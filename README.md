@@ -44,7 +44,8 @@ ends it quietly with 141.
 Wherever calls are written, `mkdir -p PATH` makes each directory along PATH that's missing, outermost
 first. If PATH is a directory already, it changes nothing. It's refused if any name along PATH is a
 file, or if there isn't room for them all. It's only a short way to write those `mkdir` calls, so on
-an empty volume `mkdir -p /a/b` counts as two, and is shown as `mkdir /a; mkdir /a/b`.
+an empty volume `mkdir -p /a/b` counts as two, and is shown as `mkdir /a; mkdir /a/b`, even in a
+`predict` puzzle.
 
 ## Problem sets
 A set is a text file with a puzzle on each line, numbered from 1. Here's week3.txt:
@@ -124,7 +125,8 @@ src/search.stet is an iterative deepening A* search. It works on src/position.st
 a volume in a few words of bits, and src/estimate.stet guides it, by counting the calls that the
 remaining differences are sure to need. A student who follows the hints costs only one search, since
 its answer is remembered. In 23 million random positions a search took 3 µs on average, and the
-slowest 56 ms. A hunt for slow positions reached 64 ms. There's no proved bound.
+slowest 56 ms. The slowest known hint takes two or three seconds and 85 MB, on a crowded volume that
+was built by hand (REVIEWS.md has one like it). There's no proved bound.
 
 bench/class.py times a class of students who make mistakes and ask for hints. A whole session takes
 about 0.4 ms, of which over half goes on starting any process at all.

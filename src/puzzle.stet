@@ -6,7 +6,7 @@ import ./search
 import ./volume { Volume }
 
 // The longest answer that's searched for, in a puzzle or in a hint. Each further call can make the
-// slowest search several times slower, and at this length the slowest known takes about 60 ms.
+// slowest search several times slower, and at this length the slowest known takes nearly 3 s.
 pub const max_calls = 8
 
 pub type CallCount = Int where 1 <= it <= max_calls
