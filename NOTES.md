@@ -73,5 +73,5 @@ None.
   `+1:` are ignored.
 - An answer of just `;` isn't blank, and is wrong. `4:` in a set of three isn't a blank answer
   either, since it's to no puzzle, and gets `line L ignored`.
-- A broken character only spoils its own line, in UTF-8 or UTF-16. An odd byte at the end of a UTF-16
-  file is one. Control characters in a refusal or in a file's name are printed as U+FFFD.
+- A broken character only spoils its own line, in UTF-8 or UTF-16. An odd byte at the end of a
+  UTF-16 file is one. Control characters in a refusal or in a file's name are printed as U+FFFD.

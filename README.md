@@ -62,7 +62,7 @@ puzzle is turned down if fewer calls would do, and you're shown a shortest answe
 checks the whole set first, and exits with 2 at the first bad line, or if it's empty or unreadable.
 
 **A set's file gives away the answers.** It has your hidden calls and the seeds, and anyone who has
-it can run `key`. For marked work, hand out only what `print` writes. That can give them away too, so:
+it can run `key`. For marked work, hand out only what `print` writes. Even that can give them away:
 - Use your own puzzles, or random seeds of 18 digits. A student can find a short seed in seconds, by
   printing a set of seeds and looking for your drawing, and can then run `key`. The seeds here, and
   those that the program picks, are all short. `shuf -n 1 -i 100000000000000000-999999999999999999`
@@ -191,9 +191,9 @@ Only tested:
 - That an explanation rightly says what a byte should be, and which call last changed what's wrong.
 - That each game prints its sample, and takes it when you type it back.
 - That an answer gets the same replies and exit code with or without its last line feed.
-- That the program's own replies and marks are never read as an answer. It's proved that it never takes
-  the size of standard input after printing, but not that it keeps to that size. It can't tell if
-  another program, such as `cat`, passes them back.
+- That the program's own replies and marks are never read as an answer. It's proved that it never
+  takes the size of standard input after printing, but not that it keeps to that size. It can't tell
+  if another program, such as `cat`, passes them back.
 - That each line of a set gives the puzzle that its author wrote, with or without `mkdir -p`.
 - Finding each puzzle's answer in a student's file, the handout, and the words and totals that
   `mark` prints. That includes naming each line that's ignored or replaced.

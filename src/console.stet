@@ -97,9 +97,9 @@ fn look_up(path: Path) -> Stat? {
 // Undoes what an editor does. It leaves out a last carriage return and the first line's byte-order
 // mark, and makes no-break spaces plain.
 pub fn as_typed(line: [u8], is_first: Bool) -> Text {
-  bytes = line.strip_suffix("\r") else line
-  text =
-    (if is_first { bytes.strip_prefix(byte_order_mark) else bytes } else { bytes }).utf8_lossy()
+  var bytes = line.strip_suffix("\r") else line
+  if is_first { bytes = bytes.strip_prefix(byte_order_mark) else bytes }
+  text = bytes.utf8_lossy()
   if text.contains(no_break_space) { text.replace(no_break_space, " ") } else { text }
 }
 
