@@ -9,8 +9,9 @@ after some hidden calls. You name the calls, or you're given the calls and predi
     tmp/main predict --calls 1            # say what one call changes
     tmp/main explain --seed 7 --calls 5   # the same options always give the same puzzle
 
-A puzzle takes from 1 to 8 calls, and the number that it states is the fewest that can do it. Any
-legal calls that give the same bytes are right. Here's part of `explain --seed 3 --calls 1`:
+Every puzzle allows the same eight calls: create, mkdir, append, truncate, link, unlink, rmdir and
+rename. It takes from 1 to 8 of them, and the number that it states is the fewest that can do it.
+Any legal calls that give the same bytes are right. Here's part of `explain --seed 3 --calls 1`:
 
                   BEFORE                           AFTER
     block 1       block bitmap                     block bitmap
@@ -126,7 +127,7 @@ a volume in a few words of bits, and src/estimate.stet guides it, by counting th
 remaining differences are sure to need. A student who follows the hints costs only one search, since
 its answer is remembered. In 23 million random positions a search took 3 µs on average, and the
 slowest 56 ms. The slowest known hint takes two or three seconds and 85 MB, on a crowded volume that
-was built by hand (REVIEWS.md has one like it). There's no proved bound.
+was built by hand (REVIEWS.md has one like it). That's acceptable, and there's no proved bound.
 
 bench/class.py times a class of students who make mistakes and ask for hints. A whole session takes
 about 0.4 ms, of which over half goes on starting any process at all.
