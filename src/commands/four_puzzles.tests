@@ -1,7 +1,17 @@
-// A problem set for the other tests, the volumes that its puzzles show, and its key.
+// A set with two puzzles of each game, the volumes that they show, and its key.
+import server/scenarios { write_file }
+import ../main { with_tool }
 
-pub const set = """
-  # Week 3: names and inodes
+// Runs a scene on a machine that has the set in four.txt.
+pub fn with_four_puzzles(scene: fn()) {
+  with_tool(() => {
+    write_file("four.txt", set)
+    scene()
+  })
+}
+
+const set = """
+  # Two puzzles of each game
   explain --seed 3 --calls 1
 
   explain mkdir /a; mkdir /b; mkdir /a/c => rename /a/c /b/c
@@ -126,21 +136,5 @@ pub const key = """
   2: rename /a/c /b/c
   3: 44 00 00; 46 67 01
   4: 00 e0; 24 01 01 00 00; 28 01 01 00 00; 44 63 01; 46 62 02
-
-  """
-
-// README.md's set, which leaves out the third of those puzzles.
-pub const short_set = """
-  # Week 3: names and inodes
-  explain --seed 3 --calls 1
-  explain mkdir /a; mkdir /b; mkdir /a/c => rename /a/c /b/c
-  predict => create /a; create /b; unlink /a; create /c
-
-  """
-
-pub const short_key = """
-  1: append /u N
-  2: rename /a/c /b/c
-  3: 00 e0; 24 01 01 00 00; 28 01 01 00 00; 44 63 01; 46 62 02
 
   """
