@@ -144,3 +144,29 @@ test "replaced and ignored lines are named in order" with scenarios {
 test "marking needs a file" with scenarios {
   with_four_puzzles(() => { expect run_command("mark four.txt").exit_code == 2 })
 }
+
+test "only a puzzle's number and a colon begin an answer" with scenarios {
+  stdout = """
+    di.txt: 1 of 2
+      1 wrong
+        The first mismatch is at 44, in block 4: the name in slot 2.
+        You have 66 (f), and it should be 00 (a free slot).
+        After . and .., a new name takes the lowest free slot, even in a rename.
+        None of your calls changed it.
+      2 right
+      line 1 ignored
+      line 2 ignored
+      line 3 ignored
+      line 4 ignored
+
+    """
+
+  with_tool(() => {
+    write_file("set.txt", "explain create /f => rename /f /g\npredict => create /a\n")
+    write_file(
+      "di.txt",
+      "1 : rename /f /g\n+1: rename /f /g\n0: create /a\n3:\n1: ;\n02:00: c0; 24: 01 01; 44: 'a' 01\n",
+    )
+    expect run_command("mark set.txt di.txt") == CommandResult { stdout }
+  })
+}

@@ -190,3 +190,71 @@ test "a mkdir -p with no room is marked as refused" with scenarios {
     expect run_command("mark set.txt bo.txt") == CommandResult { stdout }
   })
 }
+
+test "undo takes back one directory of a mkdir -p" with scenarios {
+  stdout = """
+    Puzzle 1 of 1
+
+                  BEFORE                           AFTER
+    block 0       inode bitmap                     inode bitmap
+    * 00 0 to 7   80           10000000            f0           11110000
+    block 1       block bitmap                     block bitmap
+    * 10 0 to 7   f8           11111000            ff           11111111
+      11 8 to f   00           00000000            00           00000000
+    block 2       inodes                           inodes
+    * 20 inode 0  02 02 04 00  dir links=2 [4]     02 03 04 00  dir links=3 [4]
+    * 24 inode 1  00 00 00 00  -                   02 03 05 00  dir links=3 [5]
+    * 28 inode 2  00 00 00 00  -                   02 03 06 00  dir links=3 [6]
+    * 2c inode 3  00 00 00 00  -                   02 02 07 00  dir links=2 [7]
+    block 3       inodes                           inodes
+      30 inode 4  00 00 00 00  -                   00 00 00 00  -
+      34 inode 5  00 00 00 00  -                   00 00 00 00  -
+      38 inode 6  00 00 00 00  -                   00 00 00 00  -
+      3c inode 7  00 00 00 00  -                   00 00 00 00  -
+    block 4       directory, inode 0               directory, inode 0
+      40          2e 00        . -> inode 0        2e 00        . -> inode 0
+      42          3a 00        .. -> inode 0       3a 00        .. -> inode 0
+    * 44          00 00        -                   61 01        a -> inode 1
+    block 5       no owner                         directory, inode 1
+    * 50          00 00        -                   2e 01        . -> inode 1
+    * 52          00 00        -                   3a 00        .. -> inode 0
+    * 54          00 00        -                   62 02        b -> inode 2
+    block 6       no owner                         directory, inode 2
+    * 60          00 00        -                   2e 02        . -> inode 2
+    * 62          00 00        -                   3a 01        .. -> inode 1
+    * 64          00 00        -                   63 03        c -> inode 3
+    block 7       no owner                         directory, inode 3
+    * 70          00 00        -                   2e 03        . -> inode 3
+    * 72          00 00        -                   3a 02        .. -> inode 2
+
+    Which calls did that? It takes 3 calls, and any that give these bytes are right.
+    Write them like `mkdir /a; create /a/b; append /a/b X`, or type `help`.
+    The calls are create, mkdir, append, truncate, link, unlink, rmdir, rename.
+
+    Nothing changed: `mkdir -p /a/b/c/d/e/f/g/h` isn't legal here: there's no free inode.
+
+    2 calls made. Blocks 0, 1, 2, 5, 6 and 7 aren't right yet.
+
+    Took back `mkdir /a/x`. 1 call made. Blocks 0, 1, 2, 5, 6 and 7 aren't right yet.
+
+    Right! That's just what happened.
+
+    """
+
+  typed = "mkdir -p /a/b/c/d/e/f/g/h\nmkdir -p /a/x\nundo\nmkdir -p /a/b/c\n"
+  with_tool(() => {
+    write_file("set.txt", "explain => mkdir /a; mkdir /a/b; mkdir /a/b/c\n")
+    expect run_command("play set.txt 1", input: typed) == CommandResult { stdout }
+  })
+}
+
+test "each directory of a mkdir -p counts toward a puzzle's 8 calls" with scenarios {
+  stderr = "line 1: a puzzle has from 1 to 8 calls, and this has 9.\n"
+  with_tool(() => {
+    write_file(
+      "set.txt",
+      "predict => mkdir -p /a/b/c/d/e; create /x; create /y; append /x A; append /y B\n",
+    )
+    expect run_command("key set.txt") == CommandResult { exit_code: 2, stderr }
+  })
+}

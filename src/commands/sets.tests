@@ -173,3 +173,11 @@ test "a missing or empty set exits with 2" with scenarios {
     expect run_command(command) == CommandResult { exit_code: 2, stderr: empty }
   })
 }
+
+test "a puzzle past the end of a short set exits with 2" with scenarios {
+  stderr = "whichcall: there's no puzzle 3 in a set of 2\n"
+  with_tool(() => {
+    write_file("set.txt", "explain create /f => rename /f /g\npredict => create /a\n")
+    expect run_command("play set.txt 3") == CommandResult { exit_code: 2, stderr }
+  })
+}
