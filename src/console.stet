@@ -5,10 +5,9 @@
 import error
 import io
 import system { Stat }
+import ./editors
 
 const buffer_size = 1024
-const byte_order_mark = "\u{feff}"
-const no_break_space = "\u{a0}"
 
 // Standard input. The replies may be going to the same file, and mustn't be read as lines.
 pub type Input {
@@ -42,7 +41,7 @@ pub fn Input.read_lines(take self, handle: fn(Str) -> Bool) {
   loop {
     while rest.find('\n') is some(end) {
       line.extend(rest[..end])
-      if not handle(as_typed(line, is_first)) { return }
+      if not handle(line_text(line, is_first)) { return }
       line.clear()
       (rest, is_first) = (rest[end + 1..], false)
     }
@@ -52,7 +51,11 @@ pub fn Input.read_lines(take self, handle: fn(Str) -> Bool) {
     rest = buffer[..size]
   }
 
-  if not line.is_empty() { _ = handle(as_typed(line, is_first)) }
+  if not line.is_empty() { _ = handle(line_text(line, is_first)) }
+}
+
+fn line_text(line: [u8], is_first: Bool) -> Text {
+  editors.as_typed(line.strip_suffix("\r") else line, is_first)
 }
 
 // Returns none at the end of the input. It fails if what it read may be replies.
@@ -92,15 +95,6 @@ pub fn Output.is_at(self, path: Path) -> Bool {
 // A stream that can't be looked up by name may still be fine to use.
 fn look_up(path: Path) -> Stat? {
   io.stat(path) catch _ { none }
-}
-
-// Undoes what an editor does. It leaves out a last carriage return and the first line's byte-order
-// mark, and makes no-break spaces plain.
-pub fn as_typed(line: [u8], is_first: Bool) -> Text {
-  var bytes = line.strip_suffix("\r") else line
-  if is_first { bytes = bytes.strip_prefix(byte_order_mark) else bytes }
-  text = bytes.utf8_lossy()
-  if text.contains(no_break_space) { text.replace(no_break_space, " ") } else { text }
 }
 
 // Returns none at the end of the input.

@@ -1,7 +1,7 @@
 // Reads the lines of a problem set, or of a student's answers.
 import io
 import system
-import ./console
+import ./editors
 
 type ByteOrder = little_endian | big_endian
 
@@ -18,8 +18,8 @@ pub fn each_line<E>(
   var number = 0
   utf16 = utf16_order(edit reader)
   while read_to_line_feed(edit reader, utf16, max_bytes) is some(bytes) {
-    // Unlike at the prompt, a carriage return ends a line by itself.
-    text = console.as_typed(bytes, number == 0)
+    // CR LF is one ending. Unlike at the prompt, any other carriage return ends a line by itself.
+    text = editors.as_typed(bytes.strip_suffix("\r") else bytes, is_first: number == 0)
     for line in text.split('\r') {
       number += 1
       content = line.trim_start()
