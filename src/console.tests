@@ -17,7 +17,7 @@ fn lines_read(input: Str, read_size: Size) -> List<Text> {
   }
 
   with Stdin = edit keyboard {
-    Input.open().read_lines(line => {
+    read_lines(Input.open(), line => {
       lines.push(line)
       true
     })

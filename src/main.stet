@@ -14,12 +14,14 @@ import printf
 import ./answer_sheet
 import ./console
 import ./explain_game { ExplainGame }
+import ./own_output
 import ./predict_game { PredictGame }
 import ./problem { GameKind, Problem }
 import ./problem_set { BadLine }
 import ./puzzle { CallCount, Puzzle }
 import ./rules
 import ./session { Game }
+import ./streams
 
 // Sets puzzles about what file system calls do to the bytes of a tiny volume.
 type Command =
@@ -47,7 +49,7 @@ const random_seeds = 1_000_000
 fn main() -> u8 {
   // Any code but 2 means that all that was printed has been written.
   claim if result != 2 {
-    after Console.print(_) returned _ { console.flush returned _ }
+    after Console.print(_) returned _ { streams.flush returned _ }
   }
 
   // The input is measured before anything is printed, since the output may be going to its file.
@@ -55,7 +57,7 @@ fn main() -> u8 {
 
   {
     code = run()
-    console.flush()
+    streams.flush()
     code
   } catch e {
     if e is BadLine(bad) {
@@ -146,13 +148,13 @@ fn play_from(problems: [Problem], number: Int) -> Bool {
 
 // Returns whether the student solved the puzzle.
 fn play<G: Game>(heading: Str, take game: G) -> Bool {
-  input = console.Input.open()
+  input = own_output.Input.open()
   Console.print(heading)
   game.ask(:prompt, lines => Console.print(lines))
   var conversation = session.start(game)
-  prompt = if Terminal.is_terminal(:input) { "\n> " } else { "\n" }
+  prompt = own_output.prompt()
   Stdout.write(prompt)
-  input.read_lines(line => {
+  console.read_lines(input, line => {
     reply = conversation.respond(line)
     if not reply.is_empty() { Console.print(reply) }
     if not conversation.is_over { Stdout.write(prompt) }
@@ -166,25 +168,14 @@ fn play<G: Game>(heading: Str, take game: G) -> Bool {
 // Returns the exit code.
 fn mark_files(problems: [Problem], files: [cli.File]) -> u8 {
   var code: u8 = 0
+  own_output.print_reports(files, file => {
+    report = answer_sheet.report(problems, file.path()) catch _ {
+      code = 2
+      "can't be read"
+    }
 
-  // A file that the marks are going to is marked before any are printed.
-  output = console.Output.find()
-  early = files.map(file => {
-    if output.is_at(file.path()) { some(mark_file(problems, file, edit code)) } else { none }
+    "{printf.replace_control_chars(file.text())}: {report}"
   })
 
-  for at, file in files {
-    Console.print(early[at] else mark_file(problems, file, edit code))
-  }
-
   code
-}
-
-fn mark_file(problems: [Problem], file: cli.File, edit code: u8) -> Text {
-  report = answer_sheet.report(problems, file.path()) catch _ {
-    code = 2
-    "can't be read"
-  }
-
-  "{printf.replace_control_chars(file.text())}: {report}"
 }
