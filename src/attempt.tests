@@ -1,5 +1,6 @@
 import random
 import ./puzzle { CallCount }
+import ./rejected { Rejected }
 import ./samples { calls_in, puzzle_of }
 import ./scramble { scramble }
 
@@ -25,7 +26,7 @@ test "the same files in other places don't solve it" {
 
 test "a line with a call that isn't legal changes nothing" {
   var attempt = attempt_with("create /t")
-  expect attempt.make(calls_in("create /b; rmdir /t")) fails calls.Rejected { .. }
+  expect attempt.make(calls_in("create /b; rmdir /t")) fails Rejected { .. }
   expect attempt == attempt_with("create /t")
 }
 

@@ -1,7 +1,7 @@
 // The calls as a student writes them, with paths, and how they're run on a volume.
-import printf
 import ./contents { Contents }
 import ./layout { Address, Inode, Letter, Name, Place, root }
+import ./rejected { Rejected }
 import ./volume { NewEntry, Operation, Volume }
 
 // The names that lead from the root to a file or a directory. The root itself has none.
@@ -63,12 +63,6 @@ fn path_text(path: [Name]) -> Text {
 
   text
 }
-
-// A line that can't be understood or carried out, with the reason in a student's words.
-pub data Rejected { reason: Text }
-
-// The reason may quote what was typed, so this makes it safe to print.
-pub fn Rejected.message(self) -> Text { "{printf.replace_control_chars(@reason)}." }
 
 // What can be written between semicolons. `mkdir -p` isn't a ninth call, but is short for a `mkdir`
 // of each directory that's missing. As one call, it could beat a puzzle's stated minimum.

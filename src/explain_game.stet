@@ -1,10 +1,11 @@
 // The puzzle in which a student sees the volume before and after, and names the calls.
 import ./attempt { Attempt }
-import ./calls { Call, Rejected, Verb }
+import ./calls { Call, Verb }
 import ./contents { Contents }
 import ./layout { Block, Inode, free_kind, root }
 import ./mismatch
 import ./puzzle { Puzzle, max_calls }
+import ./rejected { Rejected }
 import ./session { Game, Medium }
 import ./view { Column }
 import ./volume { Volume }

@@ -3,6 +3,7 @@
 // volume that has the same bytes is a sound one.
 import random
 import ./calls { Call, Names }
+import ./rejected { Rejected }
 import ./samples { calls_in, made_by }
 import ./volume { Volume }
 
@@ -162,7 +163,7 @@ test "the same calls are legal as in the plain file system, and leave the same b
       actual = call.run(actual)
       expect actual.bytes == model.bytes()
     } else {
-      expect call.run(actual) fails calls.Rejected { .. }
+      expect call.run(actual) fails Rejected { .. }
     }
   }
 }
@@ -203,7 +204,7 @@ test "mkdir -p leaves the same bytes as making each missing directory, anywhere 
       (model, line) = (next, longer)
       expect calls_in(line) == made and made_by(line).bytes == model.bytes()
     } else {
-      expect calls_in(longer) fails calls.Rejected { .. }
+      expect calls_in(longer) fails Rejected { .. }
     }
   }
 }

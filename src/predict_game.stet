@@ -1,9 +1,10 @@
 // The puzzle in which a student sees the volume and the calls, and predicts the changed blocks.
-import ./calls { Rejected }
+import ./calls
 import ./layout { Image }
 import ./mismatch
 import ./prediction { Prediction, Write }
 import ./puzzle { Puzzle }
+import ./rejected { Rejected }
 import ./session { Game, Medium }
 import ./view { Column }
 

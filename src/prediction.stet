@@ -1,8 +1,8 @@
 // A student's guess at the bytes after some calls. It starts as a copy of the bytes before them.
-import ./calls { Rejected }
 import ./layout { Address, Image, volume_size }
 import ./mismatch { first_mismatch }
 import ./puzzle { Puzzle }
+import ./rejected { Rejected }
 import ./view
 
 // Some bytes, and where they go.

@@ -2,9 +2,10 @@
 //
 //   GAME --seed S --calls N
 //   GAME SETUP => CALLS
-import ./calls { Call, Rejected }
+import ./calls { Call }
 import ./prediction
 import ./puzzle { CallCount, Puzzle, max_calls }
+import ./rejected { Rejected }
 import ./search
 import ./volume { Volume }
 

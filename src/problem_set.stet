@@ -1,10 +1,10 @@
 // An instructor's file of puzzles, which are numbered from 1.
 import error
 import io
-import ./calls { Rejected }
 import ./explain_game { ExplainGame }
 import ./predict_game { PredictGame }
 import ./problem { Problem }
+import ./rejected { Rejected }
 import ./text_file
 
 pub data BadLine { number: Int, rejected: Rejected }

@@ -1,6 +1,7 @@
 // Makes puzzles. The same seed and number of calls always give the same one.
 import random
-import ./calls { Call, Rejected }
+import ./calls { Call }
+import ./rejected { Rejected }
 import ./scramble { scramble, step }
 import ./search
 import ./volume { Volume }

@@ -1,5 +1,5 @@
 // The conversation with a student, which is the same for each kind of puzzle.
-import ./calls { Rejected }
+import ./rejected { Rejected }
 import ./rules
 
 // Where a puzzle is shown. There are no commands to type on paper.
