@@ -1,4 +1,4 @@
-import ./samples { calls_in, made_by }
+import ./samples { calls_in, made_by, reason_for, run_on_tree }
 
 test "a call reads back as it's written" (call: Call) { expect calls_in(call.text()) == [call] }
 
@@ -12,20 +12,15 @@ test "any text is read or rejected" (text: Text) {
   _ = calls_in(text) catch _ { [] }
 }
 
-fn reason_for(line: Str) -> Text {
-  _ = made_by("mkdir /d; create /d/e; create /f; {line}") catch e { return e.reason }
-  "it was accepted"
-}
-
 test "a call that's badly written says how" {
-  expect reason_for("open /f") == "there's no call named `open`"
-  expect reason_for("()") == "there's no call named ``"
-  expect reason_for("link /f") == "write that call as `link OLD NEW`"
-  expect reason_for("append /f x") == "`x` isn't one capital letter"
-  expect reason_for("append /f XY") == "`XY` isn't one capital letter"
+  expect reason_for(run_on_tree, "open /f") == "there's no call named `open`"
+  expect reason_for(run_on_tree, "()") == "there's no call named ``"
+  expect reason_for(run_on_tree, "link /f") == "write that call as `link OLD NEW`"
+  expect reason_for(run_on_tree, "append /f x") == "`x` isn't one capital letter"
+  expect reason_for(run_on_tree, "append /f XY") == "`XY` isn't one capital letter"
 
   path = each("/ab", "/A", "/d/..", "/é")
-  expect reason_for("create {path}")
+  expect reason_for(run_on_tree, "create {path}")
     == "`{path}` isn't a path: each name is one letter from a to z, as in /a/b"
 }
 
@@ -43,7 +38,7 @@ test "a call that isn't legal says why" {
     ("rename /d /d/x", "a directory can't be moved inside itself"),
   )
 
-  expect reason_for(call) == "`{call}` isn't legal here: {reason}"
+  expect reason_for(run_on_tree, call) == "`{call}` isn't legal here: {reason}"
 }
 
 test "different calls can leave the same bytes" {
@@ -66,13 +61,13 @@ test "what's missing depends on the earlier steps in the line" {
 }
 
 test "-p only comes straight after mkdir, before one path" {
-  expect reason_for(each("mkdir -p", "mkdir -p /a /b", "mkdir -p -p /a"))
+  expect reason_for(run_on_tree, each("mkdir -p", "mkdir -p /a /b", "mkdir -p -p /a"))
     == "write that call as `mkdir -p PATH`"
-  expect reason_for(each("mkdir /a -p", "mkdir -P /a", "mkdir -pp /a"))
+  expect reason_for(run_on_tree, each("mkdir /a -p", "mkdir -P /a", "mkdir -pp /a"))
     == "write that call as `mkdir PATH`"
-  expect reason_for("rmdir -p /d") == "write that call as `rmdir PATH`"
-  expect reason_for("-p mkdir /a") == "there's no call named `-p`"
-  expect reason_for("mkdir -p /a/..") == bad_path("/a/..").reason
+  expect reason_for(run_on_tree, "rmdir -p /d") == "write that call as `rmdir PATH`"
+  expect reason_for(run_on_tree, "-p mkdir /a") == "there's no call named `-p`"
+  expect reason_for(run_on_tree, "mkdir -p /a/..") == bad_path("/a/..").reason
 }
 
 test "a mkdir -p that isn't legal is named as a whole" {
@@ -85,7 +80,8 @@ test "a mkdir -p that isn't legal is named as a whole" {
     ("", "/d/a/b/c/d/e", "there's no free inode"),
   )
 
-  expect reason_for("{setup}; mkdir -p {path}") == "`mkdir -p {path}` isn't legal here: {reason}"
+  expect reason_for(run_on_tree, "{setup}; mkdir -p {path}")
+    == "`mkdir -p {path}` isn't legal here: {reason}"
 }
 
 test "a mkdir -p can run out of blocks partway" {
@@ -98,7 +94,8 @@ test "a mkdir -p can run out of blocks partway" {
 }
 
 test "a line's first mistake is the one reported, and bad writing comes first" {
-  expect reason_for("rmdir /x; mkdir -p /f") == "`rmdir /x` isn't legal here: there's no /x"
-  expect reason_for("mkdir -p /f; rmdir /x").starts_with("`mkdir -p /f` isn't legal")
-  expect reason_for("mkdir -p /f; open /f") == "there's no call named `open`"
+  expect reason_for(run_on_tree, "rmdir /x; mkdir -p /f")
+    == "`rmdir /x` isn't legal here: there's no /x"
+  expect reason_for(run_on_tree, "mkdir -p /f; rmdir /x").starts_with("`mkdir -p /f` isn't legal")
+  expect reason_for(run_on_tree, "mkdir -p /f; open /f") == "there's no call named `open`"
 }

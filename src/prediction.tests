@@ -1,16 +1,11 @@
 import ./puzzle { CallCount }
-import ./samples { puzzle_of }
+import ./samples { puzzle_of, reason_for }
 
 test "a byte is in hex, or is a character in quotes" {
   expect Write.parse(each("46 63 03", "46: 'c' 3", " 46\t63  03 "))
     == Write { at: 0x46, bytes: [0x63, 3] }
   expect parse_all("FF Ff;; 0 ':';")
     == [Write { at: 255, bytes: [255] }, Write { at: 0, bytes: [0x3a] }]
-}
-
-fn reason_for(line: Str) -> Text {
-  _ = parse_all(line) catch e { return e.reason }
-  "it was accepted"
 }
 
 test "a write that's badly written says how" {
@@ -23,7 +18,7 @@ test "a write that's badly written says how" {
     ("ff 00 00", "that goes past the volume's end"),
   )
 
-  expect reason_for(line) == reason
+  expect reason_for(parse_all, line) == reason
 }
 
 test "any text is read or rejected" (text: Text) {

@@ -1,13 +1,8 @@
 import random
 import ./explain_game { ExplainGame }
-import ./samples { calls_in, made_by, tangle }
+import ./samples { calls_in, made_by, reason_for, tangle }
 import ./scramble { scramble }
 import ./session
-
-fn reason_for(line: Str) -> Text {
-  _ = Problem.parse(line) catch e { return e.reason }
-  "it was accepted"
-}
 
 test "a seed's line is that seed's usual puzzle" (seed: Int, count: CallCount, kind: GameKind) {
   problem = Problem.parse("{kind.name} --seed {seed}\t --calls {count} ")
@@ -43,7 +38,7 @@ test "a line with neither form is bad" {
     "=> create /a",
   )
 
-  expect reason_for(line) == neither_form().reason
+  expect reason_for(Problem.parse, line) == neither_form().reason
 }
 
 test "a bad line says why, in either game" {
@@ -68,12 +63,13 @@ test "a bad line says why, in either game" {
     ),
   )
 
-  expect reason_for("{each(GameKind.all).name} {rest}") == reason
+  expect reason_for(Problem.parse, "{each(GameKind.all).name} {rest}") == reason
 }
 
 test "only a prediction may be roundabout" {
   rest = "create /f => link /f /g; unlink /f"
-  expect reason_for("explain {rest}") == "fewer calls would do, such as `rename /f /g`"
+  expect reason_for(Problem.parse, "explain {rest}")
+    == "fewer calls would do, such as `rename /f /g`"
   expect Problem.parse("predict {rest}").puzzle.hidden.size == 2
 }
 
@@ -119,7 +115,8 @@ test "my own puzzle, or the shorter one that's offered, takes as many hints as i
   (before, start) = (current, "explain {calls.line_of(setup)} =>")
   var hidden = calls.line_of(tangled_calls(edit current, count, edit rng))
   if current == before { return }
-  if reason_for("{start} {hidden}").strip_prefix("fewer calls would do, such as ") is some(fewer) {
+  if reason_for(Problem.parse, "{start} {hidden}").strip_prefix("fewer calls would do, such as ")
+      is some(fewer) {
     hidden = fewer.trim_chars("`")
     expect calls_in(hidden).size < count
   }

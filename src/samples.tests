@@ -1,9 +1,11 @@
-// Volumes and puzzles for the other tests.
+// Volumes, puzzles and helpers for the other tests.
 import random
 import ./calls { Call }
 import ./layout { inode_count }
 import ./plain_search { list_operations }
 import ./puzzle { Puzzle }
+import ./rejected { Rejected }
+import ./session { Game }
 import ./volume { NewEntry, Operation, Volume }
 
 // Returns the calls that a line stands for on a new volume.
@@ -12,9 +14,30 @@ pub fn calls_in(line: Str) -> List<Call> { calls.parse_all(line, Volume.new()) }
 // Returns a new volume after calls such as "mkdir /a; create /a/b".
 pub fn made_by(line: Str) -> Volume { calls.run_all(Volume.new(), calls_in(line)) }
 
+// Runs a line on a volume that has the directory /d, and the files /d/e and /f.
+pub fn run_on_tree(line: Str) -> Volume { made_by("mkdir /d; create /d/e; create /f; {line}") }
+
+// Returns why `read` rejects a line.
+pub fn reason_for<T>(read: fn(Str) -> T fails Rejected, line: Str) -> Text {
+  _ = read(line) catch e { return e.reason }
+  "it was accepted"
+}
+
 pub fn puzzle_of(setup: Str, hidden: Str) -> Puzzle {
   Puzzle.minimal(made_by(setup), calls.parse_all(hidden, made_by(setup)))
     else panic("the hidden calls are the shortest")
+}
+
+// Types these lines at a fresh prompt, and returns the reply to the last.
+pub fn reply_to<G: Game>(take game: G, lines: [Str]) -> Text {
+  var conversation = session.start(game), reply = ""
+  for line in lines {
+    expect not conversation.is_over
+    reply = conversation.respond(line)
+  }
+
+  expect reply.contains("Right!") == conversation.game.is_solved()
+  reply
 }
 
 // Returns the line that a question gives to show how an answer is written.
