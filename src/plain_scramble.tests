@@ -1,6 +1,7 @@
 // The plain way to make random calls, which lists them all and picks one. A seed has to keep its
 // puzzle, so the fast way has to draw the same numbers and pick the same call.
 import random
+import ./call_paths { call_for }
 import ./calls { Call, Verb }
 import ./layout { inode_count }
 import ./plain_search { list_operations }
@@ -41,5 +42,5 @@ fn candidates(current: Volume, edit rng: random.Rng) -> List<Call> {
   }
 
   list_operations(current, new_entries, u8(rng.between('A', 'Z')), edit operations)
-  operations.map(operation => Call.of(operation, current))
+  operations.map(operation => call_for(operation, current))
 }

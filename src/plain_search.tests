@@ -5,6 +5,7 @@
 //
 // It tries only one name for each new entry and one letter for each new block. Neither affects
 // where anything is put, so any answer can be relabeled to use those, and no length is missed.
+import ./call_paths { call_for }
 import ./calls { Call }
 import ./plain_estimate { calls_needed }
 import ./layout { Address, Image, Letter, Name, block_of, entry_at, inode_count }
@@ -120,7 +121,7 @@ fn best_letter(position: Volume, goal: Volume) -> Letter {
 fn to_calls(from: Volume, operations: [Operation]) -> List<Call> {
   var position = from, found = List<Call>()
   for operation in operations {
-    found.push(Call.of(operation, position))
+    found.push(call_for(operation, position))
     position.apply(operation) catch _ { panic("the search has already made this operation") }
   }
 

@@ -2,6 +2,7 @@
 // those that go unused have to stay.
 import random
 import ./bits { each_item }
+import ./call_paths { call_for }
 import ./calls { Call, Verb }
 import ./layout { Address, directory_kind, file_kind, inode_count, slot_count }
 import ./volume { NewEntry, Operation, Volume }
@@ -12,7 +13,7 @@ pub fn scramble(edit current: Volume, count: Size, edit rng: random.Rng) -> List
   made.reserve(count)
   while made.size < count {
     before = current
-    made.push(Call.of(step(edit current, edit rng), before))
+    made.push(call_for(step(edit current, edit rng), before))
   }
 
   made

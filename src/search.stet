@@ -4,6 +4,7 @@
 // gives up on a position as soon as its differences from the goal need more calls than are left.
 // Of several shortest answers it finds the first, in the order that it tries the moves.
 import ./bits { is_in, items }
+import ./call_paths { call_for }
 import ./calls { Call, can_be_done }
 import ./estimate { calls_needed, direct_calls }
 import ./labels
@@ -267,7 +268,7 @@ fn to_calls(from: Volume, moves: [Move], goal: Volume) -> List<Call> {
   found.reserve(moves.size)
   for move in moves {
     operation = labels.operation_for(move, current, goal)
-    found.push(Call.of(operation, current))
+    found.push(call_for(operation, current))
     current.apply(operation) catch _ { panic("the search only makes legal moves") }
   }
 
