@@ -1,9 +1,10 @@
 // The puzzle in which a student sees the volume before and after, and names the calls.
 import ./attempt { Attempt }
-import ./calls { Call, Verb }
+import ./calls { Call, Verb, parse_steps }
 import ./contents { Contents }
 import ./layout { Block, Inode, free_kind, root }
 import ./mismatch
+import ./mkdir_p { spell_out }
 import ./puzzle { Puzzle, max_calls }
 import ./rejected { Rejected }
 import ./session { Game, Medium }
@@ -12,7 +13,7 @@ import ./volume { Volume }
 
 const list_of_calls = "The calls are {Verb.all.map(verb => verb.name).join(", ")}."
 const sample = "mkdir /a; create /a/b; append /a/b X"
-const sample_calls: List<Call> = calls.parse_all(sample, Volume.new())
+const sample_calls: List<Call> = spell_out(Volume.new(), parse_steps(sample))
 
 // The sample is legal wherever there's no /a, and a root slot, two inodes and two blocks are free.
 pub proof fn sample_is_legal(held: Contents, inodes: [Inode; 2], blocks: [Block; 2]) {
@@ -63,14 +64,15 @@ pub ExplainGame is Game {
 
   fn enter(edit self, line: Str) -> Bool fails Rejected {
     claim succeeds
-      == (calls.parse_all(line, old @attempt.current) returns more
+      == (parse_steps(line) returns steps
+        and spell_out(old @attempt.current, steps) returns more
         and calls.replay(@attempt.puzzle.before, old @attempt.made + more) is not none)
     claim if succeeds {
-      @attempt.made == old @attempt.made + calls.parse_all(line, old @attempt.current)
+      @attempt.made == old @attempt.made + spell_out(old @attempt.current, parse_steps(line))
     }
 
     had = @attempt.made.size
-    @attempt.make(calls.parse_all(line, @attempt.current))
+    @attempt.make(spell_out(@attempt.current, parse_steps(line)))
     had < @minimum() <= @attempt.made.size
   }
 

@@ -2,6 +2,7 @@
 import ./calls
 import ./explain_game { ExplainGame }
 import ./layout { volume_size }
+import ./mkdir_p
 import ./predict_game { PredictGame }
 import ./prediction
 import ./problem { Problem }
@@ -14,7 +15,7 @@ spec fn solves(problem: Problem, answer: Str) -> Bool {
   (before, after) = (problem.puzzle.before, problem.puzzle.after)
   match problem.kind {
     :explain => calls.parse_steps(answer) returns steps
-      and calls.spelled_out(before, steps) is some(made)
+      and mkdir_p.spelled_out(before, steps) is some(made)
       and calls.replay(before, made) is some(end)
       and end.bytes == after.bytes
     :predict => prediction.parse_all(answer) returns writes and every at in 0..volume_size {

@@ -2,7 +2,8 @@
 //
 //   GAME --seed S --calls N
 //   GAME SETUP => CALLS
-import ./calls { Call }
+import ./calls { parse_steps }
+import ./mkdir_p { spell_out }
 import ./prediction
 import ./puzzle { CallCount, Puzzle, max_calls }
 import ./rejected { Rejected }
@@ -21,19 +22,9 @@ pub fn Problem.parse(line: Str) -> Problem {
   kind = GameKind.from_name(word) else fail neither_form()
   rest = start.trim_prefix(word)
   match hidden {
-    some(text) => {
-      before = calls.run_all(Volume.new(), calls.parse_all(rest, Volume.new()))
-      Problem.of(kind, Puzzle.of(before, hidden_calls(text, before)))
-    }
+    some(text) => Problem.of(kind, own_puzzle(rest, text))
     none => Problem { kind, puzzle: seeded_puzzle(rest) }
   }
-}
-
-// A `mkdir -p` may stand for no calls, but "this has 0" would puzzle its author.
-fn hidden_calls(text: Str, before: Volume) -> List<Call> {
-  hidden = calls.parse_all(text, before)
-  if hidden.is_empty() and not calls.parse_steps(text).is_empty() { fail puzzle.no_change() }
-  hidden
 }
 
 // Fails with `Rejected` if the puzzle is to be explained, and fewer calls would do.
@@ -47,6 +38,17 @@ fn Problem.of(kind: GameKind, take puzzle: Puzzle) -> Problem {
   }
 
   Problem { kind, puzzle }
+}
+
+fn own_puzzle(setup: Str, hidden: Str) -> Puzzle {
+  before = calls.run_all(Volume.new(), spell_out(Volume.new(), parse_steps(setup)))
+  steps = parse_steps(hidden)
+  has_steps = not steps.is_empty()
+  made = spell_out(before, steps)
+
+  // A `mkdir -p` may stand for no calls, but "this has 0" would puzzle its author.
+  if has_steps and made.is_empty() { fail puzzle.no_change() }
+  Puzzle.of(before, made)
 }
 
 fn seeded_puzzle(options: Str) -> Puzzle {

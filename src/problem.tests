@@ -1,4 +1,5 @@
 import random
+import ./calls { Call }
 import ./explain_game { ExplainGame }
 import ./samples { calls_in, made_by, reason_for, tangle }
 import ./scramble { scramble }

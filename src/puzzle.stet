@@ -75,17 +75,3 @@ test "a puzzle takes exactly as many calls as it says" (seed: Int, call_count: C
   expect search.shortest(puzzle.before, puzzle.after, max_calls)?.size == call_count
   expect puzzle == Puzzle.generate(seed, call_count)
 }
-
-test "calls that fewer could replace aren't a puzzle" {
-  (blank, hidden) =
-    (Volume.new(), each("", "create /a; unlink /a", "create /a; link /a /b; unlink /b"))
-  expect Puzzle.minimal(blank, calls.parse_all(hidden, blank)) is none
-}
-
-test "calls that are beyond a hint's reach aren't a puzzle" {
-  eight =
-    "mkdir /a; create /b; create /c; create /d; create /e; create /f; append /b X; append /c Y"
-  blank = Volume.new()
-  expect Puzzle.minimal(blank, calls.parse_all(eight, blank)) is not none
-  expect Puzzle.minimal(blank, calls.parse_all("{eight}; append /d Z", blank)) is none
-}

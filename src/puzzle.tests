@@ -1,8 +1,23 @@
-// Instructors hand out seeds, so a seed has to keep its puzzle from one release to the next. If one
-// of these fails, mend the code and leave the recorded values alone.
 import codec
 import sha256
+import ./samples { calls_in }
 
+test "calls that fewer could replace aren't a puzzle" {
+  (blank, hidden) =
+    (Volume.new(), each("", "create /a; unlink /a", "create /a; link /a /b; unlink /b"))
+  expect Puzzle.minimal(blank, calls_in(hidden)) is none
+}
+
+test "calls that are beyond a hint's reach aren't a puzzle" {
+  eight =
+    "mkdir /a; create /b; create /c; create /d; create /e; create /f; append /b X; append /c Y"
+  blank = Volume.new()
+  expect Puzzle.minimal(blank, calls_in(eight)) is not none
+  expect Puzzle.minimal(blank, calls_in("{eight}; append /d Z")) is none
+}
+
+// Instructors hand out seeds, so a seed has to keep its puzzle from one release to the next. If one
+// of these fails, mend the code and leave the recorded values alone.
 test "a seed keeps its puzzle" {
   puzzle = Puzzle.generate(7, 6)
   expect calls.line_of(puzzle.hidden)

@@ -1,15 +1,18 @@
 // Volumes, puzzles and helpers for the other tests.
 import random
-import ./calls { Call }
+import ./calls { Call, parse_steps }
 import ./layout { inode_count }
+import ./mkdir_p { spell_out }
 import ./plain_search { list_operations }
 import ./puzzle { Puzzle }
 import ./rejected { Rejected }
 import ./session { Game }
 import ./volume { NewEntry, Operation, Volume }
 
-// Returns the calls that a line stands for on a new volume.
-pub fn calls_in(line: Str) -> List<Call> { calls.parse_all(line, Volume.new()) }
+// Returns the calls that a line stands for on a volume.
+pub fn calls_in(line: Str, on: Volume = Volume.new()) -> List<Call> {
+  spell_out(on, parse_steps(line))
+}
 
 // Returns a new volume after calls such as "mkdir /a; create /a/b".
 pub fn made_by(line: Str) -> Volume { calls.run_all(Volume.new(), calls_in(line)) }
@@ -24,7 +27,7 @@ pub fn reason_for<T>(read: fn(Str) -> T fails Rejected, line: Str) -> Text {
 }
 
 pub fn puzzle_of(setup: Str, hidden: Str) -> Puzzle {
-  Puzzle.minimal(made_by(setup), calls.parse_all(hidden, made_by(setup)))
+  Puzzle.minimal(made_by(setup), calls_in(hidden, made_by(setup)))
     else panic("the hidden calls are the shortest")
 }
 
