@@ -1,4 +1,5 @@
-// The calls as a student writes them, with paths, and how they're run on a volume.
+// The eight calls, which name files by their paths: what each one means, and how it's run on a
+// volume. call_syntax.stet reads them from a line.
 import ./contents { Contents }
 import ./layout { Address, Inode, Letter, Name, Place, root }
 import ./rejected { Rejected }
@@ -62,58 +63,6 @@ pub fn path_text(path: [Name]) -> Text {
   }
 
   text
-}
-
-// What can be written between semicolons.
-pub type Step = call(Call) | mkdir_p(Names)
-
-// Reads a step such as `link /a /b/c`. C's `link("/a", "/b/c")` will do too.
-fn Step.parse(text: Str) -> Step {
-  words = text.split_in(separators).filter(word => not word.is_empty())
-  match words {
-    ["mkdir", "-p", path] => :mkdir_p(parse_path(path))
-    ["mkdir", "-p", ..] => fail Rejected { reason: "write that call as `mkdir -p PATH`" }
-    else => :call(Call.parse(words))
-  }
-}
-
-fn Call.parse(words: [Str]) -> Call {
-  word = words.first() else ""
-  verb = Verb.from_name(word) else fail Rejected { reason: "there's no call named `{word}`" }
-  match (verb, words[1..]) {
-    (:create, [path]) => :create(parse_path(path))
-    (:mkdir, [path]) => :mkdir(parse_path(path))
-    (:append, [path, letter]) => :append(parse_path(path), parse_letter(letter))
-    (:truncate, [path]) => :truncate(parse_path(path))
-    (:link, [from, to]) => :link(parse_path(from), parse_path(to))
-    (:unlink, [path]) => :unlink(parse_path(path))
-    (:rmdir, [path]) => :rmdir(parse_path(path))
-    (:rename, [from, to]) => :rename(parse_path(from), parse_path(to))
-    else => fail Rejected { reason: "write that call as `{verb.name} {verb.operands}`" }
-  }
-}
-
-const separators = ascii_set(" \t(),\"'")
-
-fn parse_path(text: Str) -> Names {
-  var path = Names()
-  for part in text.split('/') {
-    if part.is_empty() { continue }
-    name = Name.of(part[0]) else fail bad_path(text)
-    if part.size > 1 { fail bad_path(text) }
-    path.push(name)
-  }
-
-  path
-}
-
-fn bad_path(text: Str) -> Rejected {
-  Rejected { reason: "`{text}` isn't a path: each name is one letter from a to z, as in /a/b" }
-}
-
-fn parse_letter(text: Str) -> Letter {
-  if text.size == 1 and Letter.of(text[0]) is some(letter) { return letter }
-  fail Rejected { reason: "`{text}` isn't one capital letter" }
 }
 
 // What a call means: what the volume holds afterward, or none if the call isn't legal.
@@ -294,14 +243,4 @@ fn missing(path: [Name]) -> Rejected { Rejected { reason: "there's no {path_text
 
 pub fn not_directory(path: [Name]) -> Rejected {
   Rejected { reason: "{path_text(path)} isn't a directory" }
-}
-
-// Reads steps that are separated by semicolons.
-pub fn parse_steps(line: Str) -> List<Step> {
-  var parsed = List<Step>()
-  for part in line.split(';') {
-    if not part.is_blank() { parsed.push(Step.parse(part)) }
-  }
-
-  parsed
 }

@@ -1,6 +1,7 @@
 // The puzzle in which a student sees the volume before and after, and names the calls.
 import ./attempt { Attempt }
-import ./calls { Call, Verb, parse_steps }
+import ./call_syntax { parse_steps }
+import ./calls { Call, Verb }
 import ./contents { Contents }
 import ./layout { Block, Inode, free_kind, root }
 import ./mismatch

@@ -1,4 +1,5 @@
 // Judges one answer to a set's puzzle, by entering it in a fresh game.
+import ./call_syntax
 import ./calls
 import ./explain_game { ExplainGame }
 import ./layout { volume_size }
@@ -14,11 +15,11 @@ pub type Mark = right(detour: Text?) | wrong(mistake: Text) | refused(reason: Te
 spec fn solves(problem: Problem, answer: Str) -> Bool {
   (before, after) = (problem.puzzle.before, problem.puzzle.after)
   match problem.kind {
-    :explain => calls.parse_steps(answer) returns steps
+    :explain => call_syntax.parse_steps(answer) returns steps
       and mkdir_p.spelled_out(before, steps) is some(made)
       and calls.replay(before, made) is some(end)
       and end.bytes == after.bytes
-    :predict => prediction.parse_all(answer) returns writes and every at in 0..volume_size {
+    :predict => prediction.parse_writes(answer) returns writes and every at in 0..volume_size {
       prediction.predicted(before.bytes, writes, at) == after.bytes[at]
     }
   }

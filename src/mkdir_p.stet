@@ -1,7 +1,8 @@
 // Spells out `mkdir -p`, which isn't a ninth call, but is short for a `mkdir` of each directory
 // that's missing. As one call, it could beat a puzzle's stated minimum.
+import ./call_syntax { Step }
 import ./calls {
-  Call, Names, Step, inode_of, look_up, not_directory, not_legal, path_text, replay, replay_joined,
+  Call, Names, inode_of, look_up, not_directory, not_legal, path_text, replay, replay_joined,
   run_all,
 }
 import ./contents { Contents }

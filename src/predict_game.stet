@@ -26,12 +26,12 @@ pub PredictGame is Game {
 
   // Nothing tells how many writes a student needs, so only they can say when they're done.
   fn enter(edit self, line: Str) -> Bool fails Rejected {
-    claim succeeds == (prediction.parse_all(line) succeeds)
+    claim succeeds == (prediction.parse_writes(line) succeeds)
     claim if succeeds {
-      @prediction.writes == old @prediction.writes + prediction.parse_all(line)
+      @prediction.writes == old @prediction.writes + prediction.parse_writes(line)
     }
 
-    @prediction.write(prediction.parse_all(line))
+    @prediction.write(prediction.parse_writes(line))
     false
   }
 

@@ -36,7 +36,7 @@ fn parse_hex(word: Str) -> u8? {
 }
 
 // Reads writes that are separated by semicolons.
-pub fn parse_all(line: Str) -> List<Write> {
+pub fn parse_writes(line: Str) -> List<Write> {
   line.split(';').filter(part => not part.is_blank()).map(part => Write.parse(part))
 }
 

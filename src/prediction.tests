@@ -4,7 +4,7 @@ import ./samples { puzzle_of, reason_for }
 test "a byte is in hex, or is a character in quotes" {
   expect Write.parse(each("46 63 03", "46: 'c' 3", " 46\t63  03 "))
     == Write { at: 0x46, bytes: [0x63, 3] }
-  expect parse_all("FF Ff;; 0 ':';")
+  expect parse_writes("FF Ff;; 0 ':';")
     == [Write { at: 255, bytes: [255] }, Write { at: 0, bytes: [0x3a] }]
 }
 
@@ -18,20 +18,20 @@ test "a write that's badly written says how" {
     ("ff 00 00", "that goes past the volume's end"),
   )
 
-  expect reason_for(parse_all, line) == reason
+  expect reason_for(parse_writes, line) == reason
 }
 
 test "any text is read or rejected" (text: Text) {
-  _ = parse_all(text) catch _ { [] }
+  _ = parse_writes(text) catch _ { [] }
 }
 
 test "a prediction is right only when every byte is" {
   var prediction = Prediction.new(puzzle_of("", "create /a"))
-  prediction.write(parse_all("00 c0; 24 01 01; 44 'a' 02"))
+  prediction.write(parse_writes("00 c0; 24 01 01; 44 'a' 02"))
   expect not prediction.is_solved()
-  prediction.write(parse_all("45 01"))
+  prediction.write(parse_writes("45 01"))
   expect prediction.is_solved()
-  prediction.write(parse_all("ff 01"))
+  prediction.write(parse_writes("ff 01"))
   expect not prediction.is_solved()
   expect prediction.undo() == Write { at: 255, bytes: [1] } and prediction.is_solved()
 }
@@ -45,7 +45,7 @@ test "typing the hints puts any prediction right" (
   prediction.write(scribbles.map(((at, byte)) => Write { at, bytes: [byte] }))
   for _ in 0..volume_size {
     write = hint(prediction.bytes, prediction.puzzle.after.bytes) else break
-    prediction.write(parse_all(write.text()))
+    prediction.write(parse_writes(write.text()))
   }
 
   expect prediction.is_solved()

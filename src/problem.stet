@@ -2,7 +2,8 @@
 //
 //   GAME --seed S --calls N
 //   GAME SETUP => CALLS
-import ./calls { parse_steps }
+import ./call_syntax { parse_steps }
+import ./calls
 import ./mkdir_p { spell_out }
 import ./prediction
 import ./puzzle { CallCount, Puzzle, max_calls }

@@ -1,6 +1,7 @@
 // Volumes, puzzles and helpers for the other tests.
 import random
-import ./calls { Call, parse_steps }
+import ./call_syntax { parse_steps }
+import ./calls { Call }
 import ./layout { inode_count }
 import ./mkdir_p { spell_out }
 import ./plain_search { list_operations }
