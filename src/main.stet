@@ -13,12 +13,11 @@ import io
 import printf
 import ./answer_sheet
 import ./console
-import ./explain_game { ExplainGame }
+import ./games { Activity }
 import ./own_output
-import ./predict_game { PredictGame }
 import ./problem { GameKind, Problem }
 import ./problem_set { BadLine }
-import ./puzzle { CallCount, Puzzle }
+import ./puzzle { CallCount }
 import ./rules
 import ./session { Game }
 import ./streams
@@ -77,7 +76,7 @@ fn run() -> u8 {
     :predict(options) => play_seed(:predict, options)
     :play(set, number) => play_from(problem_set.read(set.path()), number)
     :print(set) => {
-      problem_set.handout(problem_set.read(set.path()), lines => Console.print(lines))
+      problem_set.print_handout(problem_set.read(set.path()))
       return 0
     }
     :key(set) => {
@@ -126,11 +125,7 @@ fn usual_command(words: [Str]) -> Command? {
 fn play_seed(kind: GameKind, options: Options) -> Bool {
   seed = options.seed else Random.below(random_seeds)
   heading = "Puzzle --seed {seed} --calls {options.calls}\n"
-  chosen = Puzzle.generate(seed, options.calls)
-  match kind {
-    :explain => play(heading, ExplainGame.new(chosen))
-    :predict => play(heading, PredictGame.new(chosen))
-  }
+  games.start(Problem.generate(kind, seed, options.calls), Playing { heading })
 }
 
 fn play_from(problems: [Problem], number: Int) -> Bool {
@@ -139,30 +134,30 @@ fn play_from(problems: [Problem], number: Int) -> Bool {
   }
 
   heading = problem_set.heading(number, problems)
-  chosen = problems[number - 1]
-  match chosen.kind {
-    :explain => play(heading, ExplainGame.new(chosen.puzzle))
-    :predict => play(heading, PredictGame.new(chosen.puzzle))
-  }
+  games.start(problems[number - 1], Playing { heading })
 }
 
-// Returns whether the student solved the puzzle.
-fn play<G: Game>(heading: Str, take game: G) -> Bool {
-  input = own_output.Input.open()
-  Console.print(heading)
-  game.ask(:prompt, lines => Console.print(lines))
-  var conversation = session.start(game)
-  prompt = own_output.prompt()
-  Stdout.write(prompt)
-  console.read_lines(input, line => {
-    reply = conversation.respond(line)
-    if not reply.is_empty() { Console.print(reply) }
-    if not conversation.is_over { Stdout.write(prompt) }
-    not conversation.is_over
-  })
+type Playing { heading: Str }
 
-  if not conversation.is_over { Console.print(conversation.finish()) }
-  conversation.game.is_solved()
+Playing is Activity {
+  // Returns whether the student solved the puzzle.
+  fn run<G: Game>(self, take game: G) -> Bool fails error.Error | io.Error {
+    input = own_output.Input.open()
+    Console.print(@heading)
+    game.ask(:prompt, lines => Console.print(lines))
+    var conversation = session.start(game)
+    prompt = own_output.prompt()
+    Stdout.write(prompt)
+    console.read_lines(input, line => {
+      reply = conversation.respond(line)
+      if not reply.is_empty() { Console.print(reply) }
+      if not conversation.is_over { Stdout.write(prompt) }
+      not conversation.is_over
+    })
+
+    if not conversation.is_over { Console.print(conversation.finish()) }
+    conversation.game.is_solved()
+  }
 }
 
 // Returns the exit code.

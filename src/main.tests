@@ -2,6 +2,7 @@
 // machine. The tests of what each command does are in commands/.
 import server/scenarios { run_command }
 import ./calls
+import ./puzzle { Puzzle }
 import ./view { Column }
 
 pub fn with_tool(scene: fn()) { scenarios.run(main, autostart: false, scene) }

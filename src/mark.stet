@@ -1,10 +1,9 @@
 // Judges one answer to a set's puzzle, by entering it in a fresh game.
 import ./call_syntax
 import ./calls
-import ./explain_game { ExplainGame }
+import ./games { Activity }
 import ./layout { volume_size }
 import ./mkdir_p
-import ./predict_game { PredictGame }
 import ./prediction
 import ./problem { Problem }
 import ./session { Game }
@@ -29,16 +28,17 @@ pub fn judge(problem: Problem, answer: Str) -> Mark {
   claim (result is :right(_)) == (not answer.is_blank() and solves(problem, answer))
 
   if answer.is_blank() { return :no_answer }
-  match problem.kind {
-    :explain => judge_in(ExplainGame.new(problem.puzzle), answer)
-    :predict => judge_in(PredictGame.new(problem.puzzle), answer)
-  }
+  games.start(problem, Judging { answer })
 }
 
-// There's no session, so a command such as `hint` is only a word that the game doesn't know.
-fn judge_in<G: Game>(take game: G, answer: Str) -> Mark {
-  _ = game.enter(answer) catch rejected { return :refused(rejected.message()) }
-  if game.is_solved() { :right(game.detour()) } else { :wrong(game.first_mistake()) }
+type Judging { answer: Str }
+
+Judging is Activity {
+  // There's no session, so a command such as `hint` is only a word that the game doesn't know.
+  fn run<G: Game>(self, take game: G) -> Mark {
+    _ = game.enter(@answer) catch rejected { return :refused(rejected.message()) }
+    if game.is_solved() { :right(game.detour()) } else { :wrong(game.first_mistake()) }
+  }
 }
 
 // A mistake is on lines of its own, which are indented to go under a puzzle's number.

@@ -1,4 +1,6 @@
 import random
+import ./explain_game { ExplainGame }
+import ./predict_game { PredictGame }
 import ./problem { GameKind }
 import ./puzzle { CallCount }
 import ./scramble { scramble }

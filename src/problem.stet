@@ -1,4 +1,4 @@
-// One line of a problem set: a puzzle, and the game that it's for.
+// A puzzle, and the game that it's for. It comes from a seed, or from one line of a problem set:
 //
 //   GAME --seed S --calls N
 //   GAME SETUP => CALLS
@@ -16,6 +16,10 @@ pub type GameKind = explain | predict
 pub type Problem { pub readonly kind: GameKind, pub readonly puzzle: Puzzle }
   claim if @kind is :explain { @puzzle.is_minimal() }
 
+pub fn Problem.generate(kind: GameKind, seed: Int, count: CallCount) -> Problem {
+  Problem { kind, puzzle: Puzzle.generate(seed, count) }
+}
+
 // Reads a line that has no indentation, or fails with `Rejected` if it's bad.
 pub fn Problem.parse(line: Str) -> Problem {
   (start, hidden) = line.cut_text("=>")
@@ -24,7 +28,7 @@ pub fn Problem.parse(line: Str) -> Problem {
   rest = start.trim_prefix(word)
   match hidden {
     some(text) => Problem.of(kind, own_puzzle(rest, text))
-    none => Problem { kind, puzzle: seeded_puzzle(rest) }
+    none => seeded_problem(kind, rest)
   }
 }
 
@@ -52,12 +56,12 @@ fn own_puzzle(setup: Str, hidden: Str) -> Puzzle {
   Puzzle.of(before, made)
 }
 
-fn seeded_puzzle(options: Str) -> Puzzle {
+fn seeded_problem(kind: GameKind, options: Str) -> Problem {
   words = options.words().list()
   ["--seed", seed_text, "--calls", count_text] = words else fail neither_form()
   seed = seed_text.to_int() else fail Rejected { reason: "--seed has to be an integer" }
   if count_text.to_int() is some(number) and CallCount.of(number) is some(count) {
-    return Puzzle.generate(seed, count)
+    return Problem.generate(kind, seed, count)
   }
 
   fail Rejected { reason: "--calls has to be from 1 to {max_calls}" }

@@ -1,10 +1,10 @@
 // An instructor's file of puzzles, which are numbered from 1.
 import error
 import io
-import ./explain_game { ExplainGame }
-import ./predict_game { PredictGame }
+import ./games { Activity }
 import ./problem { Problem }
 import ./rejected { Rejected }
+import ./session { Game }
 import ./text_file
 
 pub data BadLine { number: Int, rejected: Rejected }
@@ -22,17 +22,19 @@ pub fn read(path: Path) -> List<Problem> {
 
 pub fn heading(number: Int, problems: [Problem]) -> Text { "Puzzle {number} of {problems.size}\n" }
 
-// Prints every puzzle for answering on paper, a line or a few at a time.
-pub fn handout(problems: [Problem], print: fn(Str)) {
+// Prints every puzzle for answering on paper.
+pub fn print_handout(problems: [Problem]) {
   for at, each in problems {
-    print(heading(at + 1, problems))
-    match each.kind {
-      :explain => ExplainGame.new(each.puzzle).ask(:paper, print)
-      :predict => PredictGame.new(each.puzzle).ask(:paper, print)
-    }
-
-    print("")
+    Console.print(heading(at + 1, problems))
+    games.start(each, Printing {})
+    Console.print("")
   }
 
-  print("Put each answer on one line, after its puzzle's number and a colon.")
+  Console.print("Put each answer on one line, after its puzzle's number and a colon.")
+}
+
+type Printing {}
+
+Printing is Activity {
+  fn run<G: Game>(self, take game: G) { game.ask(:paper, lines => Console.print(lines)) }
 }
