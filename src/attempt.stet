@@ -117,7 +117,8 @@ pub proof fn hints_count_down(attempt: Attempt, more: [Call], next: Attempt, hin
   rest_is_shortest(attempt.current, more, attempt.puzzle.after, 1, next.current)
 }
 
-// Gets ready to give a hint, by searching unless an earlier search has the answer.
+// Gets ready to give a hint, by searching unless an earlier search has the answer. It's apart from
+// `hint` because that lends the route's calls, and a method that edits would have to copy them.
 pub fn Attempt.find_route(edit self) {
   claim @is_on_route() and @made == old @made and @puzzle == old @puzzle
 
@@ -130,13 +131,9 @@ pub fn Attempt.find_route(edit self) {
 // Returns the shortest way to finish from here. If that's beyond the search's reach, it says to
 // step back toward the start, which never is.
 pub fn Attempt.hint(self) -> Hint {
-  require @is_on_route()
+  proved require @is_on_route()
   claim never panics
   claim @is_good_hint(result)
-  claim match result {
-    :finish_with(more) => calls.replay(@puzzle.before, @made + more) == @puzzle.after
-    :take_back(call) => @made.last() == call
-  }
 
   route = @routes[@routes.size - 1]
   proof {

@@ -126,20 +126,13 @@ pub ExplainGame is Game {
     "{mismatch.describe(actual, expected, at)}\n{cause}"
   }
 
-  fn nudge(edit self) -> Text {
+  fn hint(edit self, in_full: Bool) -> Text {
     @attempt.find_route()
     match @attempt.hint() {
+      :finish_with(more) if in_full => "Try: {more[0].text()}"
       :finish_with(more) =>
         "{@distance(more)}\nThe next can be {more[0].verb().name}. Ask again to see it in full."
-      :take_back(call) => step_back(call)
-    }
-  }
-
-  fn next_step(edit self) -> Text {
-    @attempt.find_route()
-    match @attempt.hint() {
-      :finish_with(more) => "Try: {more[0].text()}"
-      :take_back(call) => step_back(call)
+      :take_back(call) => "From here it would take more than {max_calls} calls, so take back `{call.text()}`.\nTry: undo"
     }
   }
 }
@@ -154,8 +147,4 @@ fn ExplainGame.distance(self, more: [Call]) -> Text {
   total = @attempt.made.size + more.size
   detour = if total > @minimum() { " That makes {total}, where {@minimum()} would do." } else { "" }
   "From here it takes {more.size.with_noun("more call")}.{detour}"
-}
-
-fn step_back(call: Call) -> Text {
-  "From here it would take more than {max_calls} calls, so take back `{call.text()}`.\nTry: undo"
 }

@@ -2,7 +2,7 @@
 import ./calls
 import ./layout { Image }
 import ./mismatch
-import ./prediction { Prediction, Write }
+import ./prediction { Prediction }
 import ./puzzle { Puzzle }
 import ./rejected { Rejected }
 import ./session { Game, Medium }
@@ -71,20 +71,16 @@ pub PredictGame is Game {
     "{mismatch.describe(guess, @goal(), at)}\n{cause}"
   }
 
-  fn nudge(edit self) -> Text {
+  fn hint(edit self, in_full: Bool) -> Text {
+    next = prediction.hint(@prediction.bytes, @goal()) else panic("the puzzle isn't solved")
+    if in_full { return "Try: {next.text()}" }
     blocks = mismatch.wrong_blocks(@prediction.bytes, @goal())
-    "{blocks}\nLook at the row at {@next_write().at.hex(2)}. Ask again to see its bytes."
+    "{blocks}\nLook at the row at {next.at.hex(2)}. Ask again to see its bytes."
   }
-
-  fn next_step(edit self) -> Text { "Try: {@next_write().text()}" }
 }
 
 fn PredictGame.goal(self) -> Image { @prediction.puzzle.after.bytes }
 
 fn PredictGame.before_column(self) -> Column {
   Column { title: "BEFORE", bytes: @prediction.puzzle.before.bytes }
-}
-
-fn PredictGame.next_write(self) -> Write {
-  prediction.hint(@prediction.bytes, @goal()) else panic("the puzzle isn't solved")
 }

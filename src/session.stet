@@ -31,8 +31,9 @@ pub trait Game {
 
   // These are only asked for while it isn't.
   first_mistake(self) -> Text
-  nudge(edit self) -> Text
-  next_step(edit self) -> Text
+
+  // Gives a nudge, or the next step in full.
+  hint(edit self, in_full: Bool) -> Text
 }
 
 table Command | purpose: Str {
@@ -90,7 +91,7 @@ pub fn Session.finish(edit self) -> Text {
 
 fn Session.obey(edit self, command: Command) -> Text {
   match command {
-    :hint => if replace(edit @was_nudged, true) { @game.next_step() } else { @game.nudge() }
+    :hint => @game.hint(in_full: replace(edit @was_nudged, true))
     :check => @explain_mistake()
     :mine => @game.work_so_far()
     :show => {
