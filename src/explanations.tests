@@ -4,9 +4,9 @@ import ./calls { Call }
 import ./explain_game { ExplainGame }
 import ./mismatch
 import ./predict_game { PredictGame }
+import ./prediction { Write }
 import ./puzzle { CallCount, Puzzle }
 import ./scramble { scramble }
-import ./view
 import ./volume { Volume }
 
 fn number_after(reply: Str, words: Str, digits: Size) -> Int? {
@@ -67,7 +67,7 @@ test "any wrong byte of a prediction is traced to the last call that changes wha
   for at in 0..256 {
     var guess = copy puzzle.after.bytes, game = PredictGame.new(puzzle)
     guess[at] ^= u8(1 + rng.below(255)) >> rng.below(8)
-    _ = game.enter("00 {view.hex(guess)}")
+    _ = game.enter(Write { at: 0, bytes: guess }.text())
     if not game.is_solved() {
       check_blame(game.first_mistake(), puzzle.before, puzzle.hidden)
     }
@@ -119,6 +119,6 @@ test "what any byte should be is put in words that are true of the right volume"
       meaning[..]
     }
 
-    expect said == "{view.hex([right.bytes[at]])} ({wanted})."
+    expect said == "{right.bytes[at].hex(2)} ({wanted})."
   }
 }

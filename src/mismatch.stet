@@ -1,13 +1,13 @@
 // Finds the first byte that a student has wrong, and explains it in the file system's terms.
 import ./bits
 import ./calls { Call }
+import ./formatting
 import ./layout {
   Address, Image, block_at, block_bitmap, block_count, block_of, block_size, directory_kind,
   entry_size, inode_bitmap, inode_size, kind_at, volume_size,
 }
 import ./view
 import ./volume { Volume }
-import ./writing
 
 pub fn first_mismatch(actual: Image, expected: Image) -> Address? {
   claim (result is none) == (actual == expected)
@@ -33,10 +33,10 @@ pub fn wrong_blocks(actual: Image, expected: Image) -> Text {
 
   count = wrong.count_ones()
   if count == 0 { panic("the volumes differ") }
-  var sentence = writing.new_line(), left = count
+  var sentence = formatting.new_line(), left = count
   sentence.add(if count == 1 { "Block " } else { "Blocks " })
   bits.each_item(wrong, block => {
-    writing.add_hex(edit sentence, u8(block))
+    formatting.add_hex(edit sentence, u8(block), 1)
     left -= 1
     if left > 0 {
       sentence.add(if left == 1 { " and " } else { ", " })
@@ -76,7 +76,7 @@ pub fn describe(actual: Image, expected: Image, at: Address) -> Text {
   (have, want) = (actual[at], expected[at])
   """
     The first mismatch is at {at.hex(2)}, in block {block_of(at).hex(1)}: {field.title()}.
-    You have {view.hex([have])} ({field.value(have)}), and it should be {view.hex([want])} ({field.value(want)}).
+    You have {have.hex(2)} ({field.value(have)}), and it should be {want.hex(2)} ({field.value(want)}).
     {field.rule()}
     """
 }

@@ -1,10 +1,9 @@
 // The plain way to draw volumes, which the fast one has to match.
 import ./layout {
   Address, Block, Image, block_at, block_bitmap, block_count, block_of, block_size, directory_kind,
-  dot_dot, file_kind, first_data_block, free_kind, inode_bitmap, inode_count, inode_size,
-  inode_table, kind_at,
+  first_data_block, inode_bitmap, inode_count, kind_at,
 }
-import ./view { Column, hex, kind_text, name_text, row_size }
+import ./view { Column, kind_text, name_text, row_size }
 
 const label_width = 14
 const hex_width = 13
@@ -46,7 +45,7 @@ table always_drawn(block: Block) -> Int {
 fn draw_row(columns: [Column], row: Address) -> Text {
   cells = columns.map(column => {
     bytes = column.bytes[row..row + row_size(row)]
-    hex(bytes).pad_end(hex_width) + meaning(bytes)
+    bytes.map(byte => byte.hex(2)).join(" ").pad_end(hex_width) + meaning(bytes)
   })
 
   mark = if cells.all(cell => cell == cells[0]) { " " } else { "*" }

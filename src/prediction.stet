@@ -1,4 +1,5 @@
 // A student's guess at the bytes after some calls. It starts as a copy of the bytes before them.
+import ./formatting { add_hex }
 import ./layout { Address, Image, volume_size }
 import ./mismatch { first_mismatch }
 import ./puzzle { Puzzle }
@@ -8,7 +9,16 @@ import ./view
 // Some bytes, and where they go.
 pub data Write { at: Address, bytes: List<u8> } where 1 <= bytes.size <= volume_size - at
 
-pub fn Write.text(self) -> Text { "{@at.hex(2)} {view.hex(@bytes)}" }
+pub fn Write.text(self) -> Text {
+  var text = ""
+  add_hex(edit text, u8(@at), 2)
+  for byte in @bytes {
+    text.push(' ')
+    add_hex(edit text, byte, 2)
+  }
+
+  text
+}
 
 // Reads an address and then bytes, such as `46 'c' 03`. Numbers are in hex.
 pub fn Write.parse(text: Str) -> Write {

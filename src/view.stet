@@ -1,11 +1,11 @@
 // Draws volumes side by side, with each structure's bytes beside what they mean. The bytes may be a
 // student's prediction, so nothing here takes them to be sound.
+import ./formatting { add_hex, pad_to }
 import ./layout {
   Address, Block, Image, block_at, block_bitmap, block_count, block_of, block_size, directory_kind,
   dot_dot, file_kind, first_data_block, free_kind, inode_bitmap, inode_count, inode_size,
   inode_table, kind_at,
 }
-import ./writing { add_hex, add_hex_bytes, pad_to }
 
 pub data Column { title: Str, bytes: Image }
 
@@ -22,7 +22,7 @@ pub fn draw(columns: [Column]) -> Text {
 
 // Only zeros are left out. A star marks each row where the columns differ.
 pub fn draw_lines(columns: [Column], print: fn(Str)) {
-  var line = writing.new_line()
+  var line = formatting.new_line()
   add_titles(edit line, columns)
   print(line)
 
@@ -71,7 +71,7 @@ fn add_titles(edit line: Text, columns: [Column]) {
 
 fn add_heading(edit line: Text, columns: [Column], block: Block) {
   line.add("block ")
-  add_hex(edit line, u8(block))
+  add_hex(edit line, u8(block), 1)
   add_cells(edit line, columns, (edit out, column) => add_role(edit out, column.bytes, block))
 }
 
@@ -79,11 +79,15 @@ fn add_row(edit line: Text, columns: [Column], row: Address) {
   end = row + row_size(row)
   is_same = columns.all(column => column.bytes[row..end] == columns[0].bytes[row..end])
   line.add(if is_same { "  " } else { "* " })
-  add_hex_bytes(edit line, [u8(row)])
+  add_hex(edit line, u8(row), 2)
   add_label(edit line, row)
   add_cells(edit line, columns, (edit out, column) => {
     start = out.size
-    add_hex_bytes(edit out, column.bytes[row..end])
+    for byte in column.bytes[row..end] {
+      add_hex(edit out, byte, 2)
+      out.push(' ')
+    }
+
     pad_to(edit out, start + hex_width)
     add_meaning(edit out, column.bytes[row..end])
   })
@@ -97,12 +101,6 @@ inline fn add_cells(edit line: Text, columns: [Column], add_cell: fn(edit Text, 
     add_cell(edit line, column)
     start = max(start + column_width, line.size + 1)
   }
-}
-
-pub fn hex(bytes: [u8]) -> Text {
-  var text = ""
-  add_hex_bytes(edit text, bytes)
-  text
 }
 
 fn add_label(edit line: Text, row: Address) {
@@ -128,9 +126,9 @@ fn add_meaning(edit line: Text, bytes: [u8]) {
     [name, inode] => line.add("{name_text(name)} -> inode {inode}")
     [kind, links, first, second] => {
       line.add("{kind_text(kind)} links={links} [")
-      if first != 0 { add_hex(edit line, first) }
+      if first != 0 { add_hex(edit line, first, 1) }
       if first != 0 and second != 0 { line.push(' ') }
-      if second != 0 { add_hex(edit line, second) }
+      if second != 0 { add_hex(edit line, second, 1) }
       line.push(']')
     }
     else => panic("a row has one, two or four bytes")
