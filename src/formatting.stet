@@ -28,7 +28,17 @@ pub fn pad_to(edit out: Text, size: Size) {
   out.truncate(size)
 }
 
-test "they add what the prelude's functions return" (byte: u8, size: u8) {
+// Returns what `produce` prints as one text, with no line feed after its last line.
+pub fn gather_lines(produce: fn(fn(Str))) -> Text {
+  var text = ""
+  produce(line => text.add("{line}\n"))
+  _ = text.pop()
+  text
+}
+
+expect gather_lines(print => for line in ["a", "", "b\nc"] { print(line) }) == "a\n\nb\nc"
+
+test "add_hex and pad_to add what the prelude's functions return" (byte: u8, size: u8) {
   var out = ""
   add_hex(edit out, byte, 1)
   add_hex(edit out, byte, 2)

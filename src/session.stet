@@ -1,4 +1,5 @@
 // The conversation with a student, which is the same for each kind of puzzle.
+import ./formatting
 import ./rejected { Rejected }
 import ./rules
 
@@ -94,12 +95,7 @@ fn Session.obey(edit self, command: Command) -> Text {
     :hint => @game.hint(in_full: replace(edit @was_nudged, true))
     :check => @explain_mistake()
     :mine => @game.work_so_far()
-    :show => {
-      var question = ""
-      @game.ask(:prompt, lines => question.add("{lines}\n"))
-      _ = question.pop()
-      question
-    }
+    :show => formatting.gather_lines(print => @game.ask(:prompt, print))
     :undo => {
       step = @game.undo() else return "There's nothing to take back."
       "Took back `{step}`. {@after_change(false)}"

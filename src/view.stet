@@ -14,10 +14,7 @@ const hex_width = 13
 const column_width = 33
 
 pub fn draw(columns: [Column]) -> Text {
-  var drawing = ""
-  draw_lines(columns, line => drawing.add("{line}\n"))
-  _ = drawing.pop()
-  drawing
+  formatting.gather_lines(print => draw_lines(columns, print))
 }
 
 // Only zeros are left out. A star marks each row where the columns differ.
