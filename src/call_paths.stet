@@ -24,7 +24,7 @@ fn new_path(on: Volume, new: NewEntry) -> Names {
 }
 
 fn entry_path(on: Volume, entry: Address) -> Names {
-  new_path(on, NewEntry { directory: on.directory_of(entry), name: on.bytes[entry] })
+  new_path(on, NewEntry { directory: on.directory_of_entry(entry), name: on.bytes[entry] })
 }
 
 // A file may have several paths, and this returns any one of them.

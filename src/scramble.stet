@@ -88,8 +88,10 @@ inline fn entries_where(
 ) -> ([u8; inode_count * slot_count], Int) {
   var entries = [u8(0); inode_count * slot_count], count = 0
   on.each_entry(entry => {
-    entries[count] = u8(entry)
-    count += Int(passes(entry))
+    if passes(entry) {
+      entries[count] = u8(entry)
+      count += 1
+    }
   })
 
   (entries, count)

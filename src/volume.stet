@@ -79,7 +79,7 @@ pub fn Volume.block(self, inode: Inode, index: BlockIndex = 0) -> Block {
 pub fn Volume.inode_in(self, entry: Address) -> Inode { @bytes[entry + 1] }
 
 // Returns the directory that an entry is in, which the first entry in its block names.
-pub fn Volume.directory_of(self, entry: Address) -> Inode {
+pub fn Volume.directory_of_entry(self, entry: Address) -> Inode {
   @inode_in(entry_at(block_of(entry), 0))
 }
 
