@@ -1,13 +1,7 @@
 import system { FakeDisk, FakeStdin, FakeStdout }
+import ./pieces { LinePiece }
 
 with Stdout = FakeStdout.new(), Fs, Disk, FileInfo, FileControl = FakeDisk.new()
-
-table Piece       | text: Str {
-  letter          | "x"
-  line_feed       | "\n"
-  carriage_return | "\r"
-  mark            | "\u{feff}"
-}
 
 // Returns the lines that are read from input that arrives a few bytes at a time.
 fn lines_read(input: Str, read_size: Size) -> List<Text> {
@@ -29,7 +23,7 @@ fn lines_read(input: Str, read_size: Size) -> List<Text> {
 type ReadSize = Int where 1 <= it <= 64
 
 test "input has the same lines with or without its last line feed" (
-  pieces: List<Piece>,
+  pieces: List<LinePiece>,
   read_size: ReadSize,
 ) {
   input = pieces.map(piece => piece.text).join("")

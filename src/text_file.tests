@@ -1,4 +1,5 @@
 import system { FakeDisk }
+import ./pieces { FilePiece }
 import ./saving { Encoding }
 
 with Fs, Disk, FileInfo, FileControl = FakeDisk.new()
@@ -21,20 +22,7 @@ test "lines end as they do at the prompt, or with a bare carriage return" {
   expect lines_in("\u{feff}\u{feff}a\n\u{feff}b{ending}") == ["1 \u{feff}a", "2 \u{feff}b"]
 }
 
-table Piece       | text: Str {
-  letter          | "x"
-  hash            | "#"
-  space           | " "
-  no_break_space  | "\u{a0}"
-  line_feed       | "\n"
-  carriage_return | "\r"
-  null            | "\u{0}"
-  accented        | "\u{e0}"  // In UTF-8, this ends with the same byte as a no-break space.
-  like_endings    | "\u{a0d}\u{d00}\u{100}\u{a00}\u{10a}"  // In UTF-16, these have the bytes of endings.
-  surrogate_pair  | "\u{1f40a}"
-}
-
-test "a text has the same lines however it's saved" (pieces: List<Piece>, encoding: Encoding) {
+test "a text has the same lines however it's saved" (pieces: List<FilePiece>, encoding: Encoding) {
   text = pieces.map(piece => piece.text).join("")
   plain = text.replace("\r\n", "\n").replace("\r", "\n").replace("\u{a0}", " ")
   var expected = List<Text>()
@@ -83,7 +71,7 @@ test "a file may have just as many bytes as are allowed" {
 }
 
 test "the limit counts the file's own bytes" (
-  pieces: List<Piece>,
+  pieces: List<FilePiece>,
   encoding: Encoding,
   has_odd_byte: Bool,
 ) {

@@ -1,7 +1,7 @@
 // A text means the same whatever its encoding, its line endings and its kind of space.
 import server/scenarios { CommandResult, run_command, write_file }
 import ../main { replies_to, with_tool }
-import ../pieces { Typed }
+import ../pieces { AnswerPiece }
 import ../saving { Encoding }
 import ./week3 { expect_marks, full_marks }
 
@@ -45,7 +45,7 @@ test "a carriage return in the middle of a line doesn't end it" with scenarios {
   })
 }
 
-test "an answer fares the same with or without its last line feed" (pieces: List<Typed>)
+test "an answer fares the same with or without its last line feed" (pieces: List<AnswerPiece>)
     with scenarios {
   answer = pieces.map(piece => piece.text).join("")
 
@@ -70,7 +70,7 @@ test "a no-break space is a space at the prompt" with scenarios {
   })
 }
 
-test "an answer fares the same with no-break spaces" (pieces: List<Typed>) with scenarios {
+test "an answer fares the same with no-break spaces" (pieces: List<AnswerPiece>) with scenarios {
   answer = pieces.map(piece => piece.text).join("")
   with_tool(() => {
     for game in ["explain", "predict"] {

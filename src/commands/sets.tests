@@ -1,7 +1,7 @@
 // Plays and prints a problem set, and prints its key.
 import server/scenarios { CommandResult, run_command, write_file }
 import ../main { with_tool }
-import ../pieces { Typed }
+import ../pieces { AnswerPiece }
 import ./four_puzzles { with_four_puzzles }
 
 test "a set's explain puzzle is played as any other" with scenarios {
@@ -66,7 +66,8 @@ test "a set's predict puzzle is played as any other" with scenarios {
   })
 }
 
-test "a seed's puzzle in a set only has another heading" (pieces: List<Typed>) with scenarios {
+test "a seed's puzzle in a set only has another heading" (pieces: List<AnswerPiece>)
+    with scenarios {
   typed = pieces.map(piece => piece.text).join("")
   with_tool(() => {
     write_file("set.txt", "explain --seed 3 --calls 1\npredict --seed 3 --calls 1\n")
