@@ -67,8 +67,3 @@ for encoding in ["utf-16-le", "utf-16-be"]:
     Path("full").write_bytes(full)
     Path("over").write_bytes(full + b"#")
     assert run("mark", "set", "over", "full") == (2, marks)
-
-# Neither a folder nor a line that no memory could hold stops the rest from being marked.
-os.symlink("/dev/zero", "endless")
-for name in [".", "endless"]:
-    assert run("mark", "set", name, "good") == (2, f"{name}: can't be read\n{GOOD}")

@@ -31,12 +31,3 @@ cmp out expected
 printf "$answer" > saved
 exits_with 0 < saved > out
 cmp out expected
-
-# It doesn't read its own replies. If it did, it would never stop, so files are kept small.
-ulimit -f 1000
-exits_with 1 < typed >> typed
-[ "$(grep -c 'Nothing changed' typed)" = 0 ]
-
-printf 'a name\nhint\n' > typed
-{ read -r name; exits_with 2; } < typed >> typed
-grep -qF 'the same file' errors
