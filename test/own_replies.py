@@ -103,11 +103,13 @@ def check_marks():
         expect_same_replies(f"mark set {'1 ' * count} ans 1 ans", b"1: create /a\n")
 
 
-def check_the_end_of_a_question():
+def check_reads_from_partway():
     """However much of the file has been read, none of what's then written over it is typed."""
     Path("set").write_text("explain => create /a\n")
     question = run("play set 1").stdout.removesuffix(b"Not solved.\n")
-    for left in [1, 2, 3, 100, 1023, 1024, 1025]:
+
+    # The last of these starts in the drawing, so its first read has no empty line.
+    for left in [1, 2, 3, 100, 1023, 1024, 1025, len(question) - question.index(b"BEFORE")]:
         result, written = run_on_answer("play set 1", b"", ANSWER, "wb", offset=len(question) - left)
         expect_stop(result, left)
         assert written == question, left
@@ -133,5 +135,5 @@ check_each_way_to_open_the_file()
 check_a_large_puzzle()
 check_puzzles_of_every_size()
 check_marks()
-check_the_end_of_a_question()
+check_reads_from_partway()
 check_streams()
