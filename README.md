@@ -127,7 +127,7 @@ a volume in a few words of bits, and src/estimate.stet guides it, by counting th
 remaining differences are sure to need. A student who follows the hints costs only one search, since
 its answer is remembered. In 23 million random positions a search took 3 µs on average, and the
 slowest 56 ms. The slowest known hint takes two or three seconds and 85 MB, on a crowded volume that
-was built by hand (REVIEWS.md has one like it). That's acceptable, and there's no proved bound.
+was built by hand (bench/slow_hint.sh has one like it). That's acceptable, and there's no proved bound.
 
 bench/class.py times a class of students who make mistakes and ask for hints. A whole session takes
 about 0.4 ms, of which over half goes on starting any process at all.
