@@ -1,5 +1,5 @@
 // Tests how the command line is read, and has the helpers that run the real main on a simulated
-// machine. The tests of what each command does are in commands/.
+// machine. The tests of what each command does are in main_*.tests.
 import server/scenarios { run_command }
 import ./calls
 import ./puzzle { Puzzle }

@@ -1,7 +1,7 @@
 // Marks students' files.
 import server/scenarios { CommandResult, run_command, write_file }
-import ../main { with_tool }
 import ./four_puzzles { with_four_puzzles }
+import ./main { with_tool }
 import ./week3 { expect_marks, full_marks }
 
 test "files are marked in the order given" with scenarios {

@@ -1,8 +1,8 @@
 // README.md's session has to run as it's shown.
 import server/scenarios { CommandResult, run_command }
-import ../main { with_tool }
+import ./main { with_tool }
 
-const readme: [u8] = embed "../../README.md"
+const readme: [u8] = embed "../README.md"
 
 test "the session in README.md is what the program prints" with scenarios {
   text = readme.utf8() else panic("README.md is UTF-8")

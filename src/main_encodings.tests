@@ -1,8 +1,8 @@
 // A text means the same whatever its encoding, its line endings and its kind of space.
 import server/scenarios { CommandResult, run_command, write_file }
-import ../main { replies_to, with_tool }
-import ../pieces { AnswerPiece }
-import ../saving { Encoding }
+import ./main { replies_to, with_tool }
+import ./pieces { AnswerPiece }
+import ./saving { Encoding }
 import ./week3 { expect_marks, full_marks }
 
 test "a line is read whole, wherever a read ends" with scenarios {

@@ -1,8 +1,8 @@
 // Plays and prints a problem set, and prints its key.
 import server/scenarios { CommandResult, run_command, write_file }
-import ../main { with_tool }
-import ../pieces { AnswerPiece }
 import ./four_puzzles { with_four_puzzles }
+import ./main { with_tool }
+import ./pieces { AnswerPiece }
 
 test "a set's explain puzzle is played as any other" with scenarios {
   shown = """

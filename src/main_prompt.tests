@@ -1,7 +1,7 @@
 // Plays puzzles at the prompt.
 import server/scenarios { CommandResult, run_command, write_file }
-import ../main { replies_to, with_tool }
-import ../samples { sample_in }
+import ./main { replies_to, with_tool }
+import ./samples { sample_in }
 
 // Students pass seeds to each other, so a seed has to keep its puzzle.
 test "a right answer exits with 0" with scenarios {

@@ -1,6 +1,6 @@
 // A set with two puzzles of each game, the volumes that they show, and its key.
 import server/scenarios { write_file }
-import ../main { with_tool }
+import ./main { with_tool }
 
 // Runs a scene on a machine that has the set in four.txt.
 pub fn with_four_puzzles(scene: fn()) {

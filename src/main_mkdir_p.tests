@@ -1,6 +1,6 @@
 // `mkdir -p` works wherever calls are written: in a set, at the prompt and in a student's file.
 import server/scenarios { CommandResult, run_command, write_file }
-import ../main { with_tool }
+import ./main { with_tool }
 
 test "mkdir -p sets up a deep tree" with scenarios {
   stdout = """
