@@ -1,5 +1,5 @@
-// Builds the texts that are printed most often. Where the prelude's `hex` and `pad_end` make a new
-// text, these add to the end of one, which is quicker. Other code just uses the prelude's.
+// Builds the texts that are printed most often. `add_hex` and `pad_to` add to the end of a text,
+// which is quicker than the prelude's `hex` and `pad_end`. Code that seldom runs just uses those.
 
 // Returns an empty text with room for most lines. Each size that a text grows through takes a page
 // of the heap, and in so short a run a new page costs more than the writing does.
